@@ -1,0 +1,149 @@
+// The group's dictionary: the names that it uses, and how each sign is made.
+import unicode
+import ./source { Problem, Word }
+
+// The kinds of name that a dictionary lists, each on lines that begin with its keyword.
+pub table Kind | keyword: Str {
+  shape        | "shapes"
+  place        | "places"
+  move         | "moves"
+}
+
+// In milliseconds.
+pub type Length = Int where it > 0
+
+// What one hand does in a sign.
+pub data Form { shape: Text, place: Text, move: Text? }
+
+pub data Entry { form: Form, length: Length }
+
+pub type Dictionary {
+  names: Set<(Kind, Text)> = Set(),
+  entries: Map<Text, Entry> = Map(),
+  glosses_by_loose_spelling: Map<Text, Text> = Map(),
+  pub readonly defaults: Defaults = Defaults {},
+}
+
+pub data Defaults { length: Length? = none }
+
+// Every line that has a mistake, in order.
+pub data Mistakes { problems: List<Problem> }
+
+// The lines of a file may come in any order. They're read in this one, since each stage uses what
+// the earlier ones gave.
+type Stage = names | defaults | signs
+
+table stage_of(keyword: Str) -> Stage {
+  "sign"    => :signs
+  "default" => :defaults
+  else      => :names
+}
+
+pub fn parse(text: Str) -> Dictionary {
+  var lines = List<List<Word>>()
+  for index, line in text.lines() { lines.push(source.words(line, index + 1)) }
+
+  var dictionary = Dictionary {}
+  for stage in Stage.all {
+    var problems = List<Problem>()
+    for line in lines {
+      keyword = line.first() else continue
+      if stage_of(keyword.text) != stage { continue }
+      dictionary.add_line(keyword, line[1..]) catch problem { problems.push(problem) }
+    }
+
+    // Later stages would only repeat these mistakes, once for each sign that they affect.
+    if not problems.is_empty() { fail Mistakes { problems } }
+  }
+
+  dictionary
+}
+
+fn Dictionary.add_line(edit self, keyword: Word, rest: [Word]) {
+  match stage_of(keyword.text) {
+    :names => @add_names(keyword, rest)
+    :defaults => @set_defaults(keyword, rest)
+    :signs => @add_sign(keyword, rest)
+  }
+}
+
+fn Dictionary.add_names(edit self, keyword: Word, names: [Word]) {
+  kind = Kind.all.first_where(each_kind => each_kind.keyword == keyword.text) else {
+    keywords = Kind.all.map(each_kind => each_kind.keyword).join(", ")
+    fail keyword.problem("expected one of {keywords}, default, sign but found '{keyword.text}'")
+  }
+
+  for word in names {
+    key = (kind, word.name())
+    if @names.has(key) {
+      fail word.problem("the {kind.name} '{word.text}' is listed twice")
+    }
+
+    @names.add(key)
+  }
+}
+
+fn Dictionary.set_defaults(edit self, keyword: Word, settings: [Word]) {
+  if @defaults != Defaults {} { fail keyword.problem("there's already a default line") }
+  options = source.options(settings, ["ms="])
+  @defaults = Defaults { length: options.get("ms=").map(word => parse_length(word)) }
+}
+
+fn Dictionary.add_sign(edit self, keyword: Word, rest: [Word]) {
+  word = rest.first() else fail keyword.problem("expected a gloss after 'sign'")
+  gloss = word.name()
+  if @entries.has(gloss) { fail word.problem("{gloss} is already in the dictionary") }
+
+  options = source.options(rest[1..], ["shape=", "place=", "move=", "ms="])
+  form = Form {
+    shape: @option(:shape, options.get("shape=")) else fail word.problem("{gloss} needs shape="),
+    place: @option(:place, options.get("place=")) else fail word.problem("{gloss} needs place="),
+    move: @option(:move, options.get("move=")),
+  }
+
+  length = options.get("ms=").map(value => parse_length(value))
+    else @defaults.length
+    else fail word.problem("{gloss} needs ms=, since there's no default")
+
+  @glosses_by_loose_spelling[loose_spelling(gloss)] = gloss
+  @entries[gloss] = Entry { form, length }
+}
+
+pub fn parse_length(word: Word) -> Length {
+  number = word.text.parse_digits(10)
+  if number is some(ms) and ms > 0 { return ms }
+  fail word.problem(
+    "'{word.text}' isn't a length: expected a whole number of ms, from 1 to {Int.max_value()}"
+  )
+}
+
+// Fails unless the dictionary lists the word as a name of that kind.
+pub fn Dictionary.listed(self, kind: Kind, word: Word) -> Text {
+  name = word.name()
+  if not @names.has((kind, name)) {
+    fail word.problem("'{name}' isn't among the dictionary's {kind.keyword}")
+  }
+
+  name
+}
+
+fn Dictionary.option(self, kind: Kind, value: read Word?) -> Text? { @listed(kind, try value) }
+
+pub fn Dictionary.entry(self, word: Word) -> Entry {
+  gloss = word.name()
+  if @entries.get(gloss) is some(entry) { return entry }
+
+  similar = @glosses_by_loose_spelling.get(loose_spelling(gloss))
+  hint = similar.map(other => " (did you mean {other}?)") else ""
+  fail word.problem("{gloss} isn't in the dictionary{hint}")
+}
+
+// Drops case and accents. This is only for hints, since PAPA and PAPÁ are different signs.
+fn loose_spelling(gloss: Str) -> Text {
+  var plain = ""
+  for c in unicode.nfd(unicode.lower(gloss)).chars {
+    if c is not '\u{300}'..='\u{36f}' { plain.push_char(c) }
+  }
+
+  plain
+}

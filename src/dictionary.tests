@@ -1,0 +1,57 @@
+const names = "shapes B 5\nplaces chest side\nmoves tap\n"
+
+fn word(text: Str) -> Word { source.words(text, 1)[0] }
+
+// The mistakes in a dictionary that has these lines, and then `names`.
+fn mistakes(lines: Str) -> Text {
+  _ = parse("{lines}\n{names}") catch found {
+    return found.problems
+      .map(problem => "{problem.position.line}:{problem.position.column} {problem.message}")
+      .join("\n")
+  }
+
+  ""
+}
+
+test "a sign has a form and a length, and lines may come in any order" {
+  dictionary = parse(
+    "sign YO shape=B place=chest move=tap ms=200 # me\n\nsign X shape=5 place=side\ndefault ms=400\n{names}"
+  )
+  expect dictionary.entry(word("YO")).form == Form { shape: "B", place: "chest", move: "tap" }
+  expect dictionary.entry(word("YO")).length == 200
+  expect dictionary.entry(word("X")).form == Form { shape: "5", place: "side", move: none }
+  expect dictionary.entry(word("X")).length == 400
+}
+
+test "a gloss with other accents or capitals is suggested, and not accepted" {
+  dictionary = parse("{names}sign PAPÁ shape=B place=chest ms=1")
+  expect dictionary.entry(word("papa")) fails Problem {
+    message: "papa isn't in the dictionary (did you mean PAPÁ?)",
+    ..,
+  }
+
+  expect dictionary.entry(word("YO")) fails Problem { message: "YO isn't in the dictionary", .. }
+}
+
+test "each sign that has a mistake is reported" {
+  expect mistakes("sign A place=chest ms=1\nsign C shape=B ms=1\nsign")
+    == "1:6 A needs shape=\n2:6 C needs place=\n3:1 expected a gloss after 'sign'"
+  expect mistakes("sign A shape=B place=chest") == "1:6 A needs ms=, since there's no default"
+  expect mistakes("sign A shape=tap") == "1:14 'tap' isn't among the dictionary's shapes"
+}
+
+test "nothing may be given twice" {
+  expect mistakes("shapes G G") == "1:10 the shape 'G' is listed twice"
+  expect mistakes("default ms=1\ndefault ms=2") == "2:1 there's already a default line"
+  expect mistakes("default ms=1\nsign A shape=B place=side\nsign A shape=5 place=side")
+    == "3:6 A is already in the dictionary"
+}
+
+test "a length is a whole number above zero" {
+  length = each("0", "-1", "1.5", "", "9223372036854775808")
+  expect mistakes("default ms={length}").starts_with("1:12 '{length}' isn't a length")
+}
+
+test "an unknown keyword is reported" {
+  expect mistakes("sing A").ends_with("default, sign but found 'sing'")
+}
