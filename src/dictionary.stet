@@ -1,6 +1,6 @@
 // The group's dictionary: the names that it uses, and how each sign is made.
 import unicode
-import ./source { Problem, Word }
+import ./source { Mistakes, Problem, Word }
 
 // The kinds of name that a dictionary lists, each on lines that begin with its keyword.
 pub table Kind | keyword: Str {
@@ -25,9 +25,6 @@ pub type Dictionary {
 }
 
 pub data Defaults { length: Length? = none }
-
-// Every line that has a mistake, in order.
-pub data Mistakes { problems: List<Problem> }
 
 // The lines of a file may come in any order. They're read in this one, since each stage uses what
 // the earlier ones gave.

@@ -1,3 +1,5 @@
+import ./helpers
+
 const names = "shapes B 5\nplaces chest side\nmoves tap\n"
 
 fn word(text: Str) -> Word { source.words(text, 1)[0] }
@@ -5,9 +7,7 @@ fn word(text: Str) -> Word { source.words(text, 1)[0] }
 // The mistakes in a dictionary that has these lines, and then `names`.
 fn mistakes(lines: Str) -> Text {
   _ = parse("{lines}\n{names}") catch found {
-    return found.problems
-      .map(problem => "{problem.position.line}:{problem.position.column} {problem.message}")
-      .join("\n")
+    return helpers.listing(found.problems)
   }
 
   ""

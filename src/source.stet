@@ -9,11 +9,16 @@ pub data Word { text: Text, position: Position }
 // Something to tell the author of a file.
 pub data Problem { position: Position, message: Text }
 
+// The failure of a reader that goes on after a mistake.
+pub data Mistakes { problems: List<Problem> }
+
 // Each of these is a word by itself, with or without spaces around it.
-fn is_bracket_or_join(c: Char) -> Bool { c is '[' | ']' | '<' | '>' | '{' | '}' | '(' | ')' | '&' }
+fn is_punctuation(c: Char) -> Bool {
+  c is '[' | ']' | '<' | '>' | '{' | '}' | '(' | ')' | '&' | '\\'
+}
 
 // These mean something in the notation or in the printed chart.
-fn is_reserved(c: Char) -> Bool { is_bracket_or_join(c) or c is '@' | '/' | '=' | '~' | '|' }
+fn is_reserved(c: Char) -> Bool { is_punctuation(c) or c is '@' | '/' | '=' | '~' | '|' }
 
 // Splits a line into words, up to its comment. A # only starts one if it stands alone, because
 // glosses such as #BANCO are common.
@@ -28,12 +33,12 @@ pub fn words(line: Str, line_number: Int) -> List<Word> {
       continue
     }
 
-    if not is_in_word or is_bracket_or_join(c) {
+    if not is_in_word or is_punctuation(c) {
       found.push(Word { text: "", position: Position { line: line_number, column } })
     }
 
     found[found.size - 1].text.push_char(c)
-    is_in_word = not is_bracket_or_join(c)
+    is_in_word = not is_punctuation(c)
   }
 
   if found.find_where(word => word.text == "#") is some(comment) { found.truncate(comment) }

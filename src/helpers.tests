@@ -1,0 +1,21 @@
+// What the tests of several modules share.
+import ./dictionary
+import ./source { Problem }
+
+pub const dictionary_text = """
+  shapes 1 5 B G
+  places chest front a b
+  moves tap flap
+  default ms=400
+  sign ME shape=1 place=chest move=tap ms=200
+  sign TREE shape=5 place=front
+  sign BIRD shape=G place=front move=flap ms=300
+  """
+
+pub fn lexicon() -> dictionary.Dictionary { dictionary.parse(dictionary_text) }
+
+pub fn listing(problems: [Problem]) -> Text {
+  problems
+    .map(problem => "{problem.position.line}:{problem.position.column} {problem.message}")
+    .join("\n")
+}

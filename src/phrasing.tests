@@ -1,0 +1,23 @@
+fn phrase(text: Str) -> Phrase { parse(source.words(text, 7)) }
+
+fn mistake(text: Str) -> Text {
+  _ = phrase(text) catch problem { return "{problem.position.column}: {problem.message}" }
+  ""
+}
+
+test "an example is a line, or several that end with a backslash" {
+  examples = split_examples("A B\r\n\n# note\nC\\ # more\n  # note\n D\n E\n\\")
+  expect examples.map(words => words.map(word => word.text).join(" ")) == ["A B", "C D", "E"]
+}
+
+test "an example is known by its label, or else by its line" {
+  expect phrase("(Ana 12/3) YO").label == "Ana 12/3"
+  expect phrase("YO").label == "line 7"
+}
+
+test "a label is whole, and has signs after it" {
+  expect mistake("(1a YO") == "1: this label has no closing ')'"
+  expect mistake("() YO") == "1: this label is empty"
+  expect mistake("(\u{1b}) YO") == "1: a label can't contain a control character"
+  expect mistake("(1a)") == "1: this example has no signs"
+}
