@@ -6,9 +6,7 @@ fn word(text: Str) -> Word { source.words(text, 1)[0] }
 
 // The mistakes in a dictionary that has these lines, and then `names`.
 fn mistakes(lines: Str) -> Text {
-  _ = parse("{lines}\n{names}") catch found {
-    return helpers.listing(found.problems)
-  }
+  _ = parse("{lines}\n{names}") catch found { return helpers.listing(found.problems) }
 
   ""
 }

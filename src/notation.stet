@@ -13,7 +13,7 @@ pub fn resolve(phrase: Phrase, lexicon: Dictionary) -> Example fails Mistakes {
   }
 
   if not problems.is_empty() { fail Mistakes { problems } }
-  Example { label: phrase.label, position: phrase.position, beats }
+  Example { label: phrase.label, beats }
 }
 
 fn beat(step: Step, lexicon: Dictionary) -> Beat {

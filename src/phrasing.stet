@@ -1,11 +1,11 @@
 // The structure of the notation: where each example begins, and which words make up each of its
 // steps. Nothing here looks at the dictionary.
-import ./source { Position, Problem, Word }
+import ./source { Problem, Word }
 
 // What is written for one stretch of time.
 pub data Step { sign: Word }
 
-pub data Phrase { label: Text, position: Position, steps: List<Step> }
+pub data Phrase { label: Text, steps: List<Step> }
 
 // Returns the words of each example. An example is one line, unless that ends with a backslash.
 pub fn split_examples(text: Str) -> List<List<Word>> {
@@ -28,7 +28,7 @@ pub fn parse(words: [Word]) -> Phrase fails Problem {
   (label, body) = split_label(words)
   steps = body.map(sign => Step { sign })
   if steps.is_empty() { fail words[0].problem("this example has no signs") }
-  Phrase { label, position: words[0].position, steps }
+  Phrase { label, steps }
 }
 
 // An example may begin with a label such as (1a). If it doesn't, it's known by its line.

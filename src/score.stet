@@ -16,4 +16,4 @@ pub data Sign { gloss: Text, position: Position, posture: Posture }
 // A stretch of time in which nothing changes.
 pub data Beat { length: Length, length_origin: Origin, sign: Sign }
 
-pub data Example { label: Text, position: Position, beats: List<Beat> }
+pub data Example { label: Text, beats: List<Beat> }

@@ -1,0 +1,54 @@
+// The rows that are printed for an example, with one kind of detail in each.
+import ./score { Beat, Detail, Posture }
+import ./tier { Interval, Tier }
+import ./timeline { Timeline }
+
+pub type Cell = Interval<List<Detail>>
+
+// The cells are in order, and each starts and ends where a beat does.
+pub data Row { name: Text, cells: List<Cell> }
+
+pub data Sheet { label: Text, times: List<Int>, rows: List<Row> }
+
+pub fn of(beats: [Beat], timeline: Timeline) -> List<Row> {
+  var rows = List<Row>()
+  rows.push(beat_row("gloss", timeline.times, i => [
+    Detail { value: beats[i].sign.gloss, origin: :written },
+  ]))
+  rows.push(beat_row("length", timeline.times, i => [
+    Detail { value: "{beats[i].length}", origin: beats[i].length_origin },
+  ]))
+  rows + hand_rows("right", timeline.hand)
+}
+
+// A row with a cell for each beat that has details.
+fn beat_row(name: Str, times: [Int], details: fn(Int) -> List<Detail>) -> Row {
+  var cells = List<Cell>()
+  for i in 0..times.size - 1 {
+    value = details(i)
+    if not value.is_empty() {
+      cells.push(Interval { start: times[i], end: times[i + 1], value })
+    }
+  }
+
+  Row { name, cells }
+}
+
+fn hand_rows(side: Str, hand: Tier<Posture>) -> List<Row> {
+  [
+    Row { name: "{side} sign", cells: cells_of(hand, posture => posture.gloss) },
+    Row { name: "{side} shape", cells: cells_of(hand, posture => posture.shape) },
+    Row { name: "{side} place", cells: cells_of(hand, posture => posture.place) },
+    Row { name: "{side} move", cells: cells_of(hand, posture => posture.move) },
+  ]
+}
+
+fn cells_of<T: Equal + Copy>(tier: Tier<T>, detail: fn(T) -> Detail?) -> List<Cell> {
+  var cells = List<Cell>()
+  for interval in tier.intervals {
+    found = detail(interval.value) else continue
+    cells.push(Interval { start: interval.start, end: interval.end, value: [found] })
+  }
+
+  cells
+}

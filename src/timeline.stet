@@ -1,0 +1,41 @@
+// Lays an example's beats end to end, and makes a tier for each part of the body.
+import ./score { Beat, Posture }
+import ./tier
+import ./tier { Tier, is_rising }
+
+// Beat i lasts from `times[i]` to `times[i + 1]`.
+pub data Timeline { times: List<Int>, hand: Tier<Posture> }
+
+// The example's end doesn't fit in an Int.
+pub data TooLong {}
+
+pub fn expand(beats: [Beat]) -> Timeline {
+  claim if succeeds { is_timed(beats, result.times) }
+
+  times = boundaries(beats)
+  hand = tier.of(times, beats.map(beat => some(beat.sign.posture)))
+  Timeline { times, hand }
+}
+
+// The first beat starts at 0, and each lasts for its length and ends where the next one starts.
+pub spec fn is_timed(beats: [Beat], times: [Int]) -> Bool {
+  times.size == beats.size + 1
+    and times[0] == 0
+    and every i in 0..beats.size { times[i + 1] == times[i] + beats[i].length }
+}
+
+fn boundaries(beats: [Beat]) -> List<Int> {
+  claim if succeeds { is_timed(beats, result) and is_rising(result) }
+  claim fails == (beats.sum(beat => beat.length) > Int.max_value())
+
+  var times: List<Int> = [0], now = 0
+  for index, beat in beats {
+    invariant is_timed(beats[..index], times) and is_rising(times) and now == times[index]
+    invariant now == beats[..index].sum(done => done.length)
+
+    now = now.checked_add(beat.length) else fail TooLong {}
+    times.push(now)
+  }
+
+  times
+}

@@ -1,0 +1,44 @@
+// Takes a file of examples through every stage, from its words to the rows that are printed.
+import ./dictionary { Dictionary }
+import ./notation
+import ./phrasing
+import ./rows
+import ./rows { Sheet }
+import ./source { Mistakes, Problem }
+import ./timeline
+
+// Passes each example that can be read to `show`, and returns the problems of all of them.
+pub fn each_example<E>(text: Str, lexicon: Dictionary, show: fn(Sheet) fails E) -> List<Problem> {
+  var problems = List<Problem>(), labels = Set<Text>()
+  for words in phrasing.split_examples(text) {
+    phrase = phrasing.parse(words) catch problem {
+      problems.push(problem)
+      continue
+    }
+
+    // Only its label tells one example's intervals from another's.
+    if labels.has(phrase.label) {
+      problems.push(words[0].problem("the label ({phrase.label}) is already used"))
+      continue
+    }
+
+    labels.add(phrase.label)
+    example = notation.resolve(phrase, lexicon) catch Mistakes(found) {
+      problems.extend(found.problems)
+      continue
+    }
+
+    expanded = timeline.expand(example.beats) catch timeline.TooLong {} {
+      problems.push(words[0].problem("this example lasts more than {Int.max_value()} ms"))
+      continue
+    }
+
+    show(Sheet {
+      label: example.label,
+      times: expanded.times,
+      rows: rows.of(example.beats, expanded),
+    })
+  }
+
+  problems
+}
