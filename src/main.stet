@@ -4,6 +4,7 @@
 import cli
 import io
 import printf
+import ./chart
 import ./dictionary
 import ./export
 import ./source { Mistakes, Problem }
@@ -11,11 +12,18 @@ import ./translate
 
 // Expands signing notation into timelines for each hand, the face and the gaze.
 data Options {
-  dictionary: cli.File,  // the group's signs, and the names that they use
-  examples: cli.File?,   // one example on each line (standard input, if left out)
+  dictionary: cli.File,     // the group's signs, and the names that they use
+  examples: cli.File?,      // one example on each line (standard input, if left out)
+  format: Format = :chart,  // a chart to read, or CSV for other programs
+  width: Width = 100,       // wrap a chart at N columns
 }
 
-Options is cli.Cli { dictionary as "DICTIONARY", examples as "EXAMPLES" }
+type Format = chart | csv
+type Width = Int where it > 0
+
+Options is cli.Cli {
+  dictionary as "DICTIONARY", examples as "EXAMPLES", format as "--format", width as "--width"
+}
 
 const examples_have_problems: u8 = 1
 const cannot_start: u8 = 2
@@ -24,6 +32,23 @@ const output_was_lost: u8 = 3
 fn read_examples(file: cli.File?) -> Text {
   if file is some(named) { return io.read_text(named.path()) }
   io.read_stdin().into_text() else fail io.error("standard input", :not_utf8)
+}
+
+fn print_examples(
+  text: Str,
+  lexicon: dictionary.Dictionary,
+  options: Options,
+  add: fn([u8]) fails io.Error,
+) -> List<Problem> {
+  add(match options.format {
+    :chart => "{chart.legend}\n"
+    :csv => export.header
+  })
+
+  translate.each_example(text, lexicon, sheet => add(match options.format {
+    :chart => chart.draw(sheet, options.width)
+    :csv => export.lines(sheet)
+  }))
 }
 
 fn report(file_name: Str, problems: [Problem]) {
@@ -47,10 +72,7 @@ fn main() -> u8 {
   text = read_examples(options.examples) catch e { return io.report(cannot_start, "tiers: {e}") }
 
   var problems = List<Problem>()
-  io.with_stdout(add => {
-    add(export.header)
-    problems = translate.each_example(text, lexicon, sheet => add(export.lines(sheet)))
-  }) catch e {
+  io.with_stdout(add => { problems = print_examples(text, lexicon, options, add) }) catch e {
     return io.report(output_was_lost, "tiers: the output is incomplete: {e}")
   }
 

@@ -6,11 +6,29 @@ fn with_tool(scene: fn()) {
   scenarios.run(main, autostart: false, files: [("dict", helpers.dictionary_text)], scene)
 }
 
-fn run_csv(examples: Str) -> CommandResult { run_command("dict", input: examples) }
+fn run_csv(examples: Str) -> CommandResult { run_command("dict --format csv", input: examples) }
 
 // The start, end, value and origin of each detail in one tier of the output.
 fn tier(output: CommandResult, name: Str) -> Text {
   output.stdout.lines().filter_map(line => line.cut_text(",{name},").1).join(" ")
+}
+
+test "the usual output is a chart" with scenarios {
+  with_tool(() => {
+    expected = """
+      (line 1)
+      ms           0        200      600
+      gloss        |ME      |TREE    |
+      length       |(200)   |(400)   |
+      right sign   |ME      |TREE    |
+      right shape  |(1)     |(5)     |
+      right place  |(chest) |(front) |
+      right move   |(tap)   |
+      """
+    expect run_command("dict", input: "ME TREE")
+      == CommandResult { stdout: "{chart.legend}\n{expected}\n\n" }
+    expect run_command("dict --width 30", input: "ME TREE").stdout.count("\nms ") == 2
+  })
 }
 
 test "CSV has a line for each detail" with scenarios {

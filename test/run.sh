@@ -20,7 +20,7 @@ expect_text() {
 
 printf 'shapes B\nplaces chest\nsign ME shape=B place=chest ms=200\n' > dict
 echo 'ME ME' > in
-expect_exit 0 "$PROGRAM" dict in
+expect_exit 0 "$PROGRAM" dict in --format csv
 expect_text out 'right shape,200,400,B,dictionary'
 
 expect_exit 2 "$PROGRAM" missing
