@@ -9,6 +9,9 @@ pub table Kind | keyword: Str {
   move         | "moves"
 }
 
+// What an example has in place of a gloss, for a pause.
+pub const pause = "_"
+
 // In milliseconds.
 pub type Length = Int where it > 0
 
@@ -89,6 +92,10 @@ fn Dictionary.set_defaults(edit self, keyword: Word, settings: [Word]) {
 fn Dictionary.add_sign(edit self, keyword: Word, rest: [Word]) {
   word = rest.first() else fail keyword.problem("expected a gloss after 'sign'")
   gloss = word.name()
+  if gloss == pause {
+    fail word.problem("{pause} is a pause, and can't be a gloss")
+  }
+
   if @entries.has(gloss) { fail word.problem("{gloss} is already in the dictionary") }
 
   options = source.options(rest[1..], ["shape=", "place=", "move=", "ms="])
@@ -124,7 +131,8 @@ pub fn Dictionary.listed(self, kind: Kind, word: Word) -> Text {
   name
 }
 
-fn Dictionary.option(self, kind: Kind, value: read Word?) -> Text? { @listed(kind, try value) }
+// The same, for a name that may have been left out.
+pub fn Dictionary.option(self, kind: Kind, value: read Word?) -> Text? { @listed(kind, try value) }
 
 pub fn Dictionary.entry(self, word: Word) -> Entry {
   gloss = word.name()

@@ -35,6 +35,7 @@ test "each sign that has a mistake is reported" {
   expect mistakes("sign A place=chest ms=1\nsign C shape=B ms=1\nsign")
     == "1:6 A needs shape=\n2:6 C needs place=\n3:1 expected a gloss after 'sign'"
   expect mistakes("sign A shape=B place=chest") == "1:6 A needs ms=, since there's no default"
+  expect mistakes("sign _") == "1:6 _ is a pause, and can't be a gloss"
   expect mistakes("sign A shape=tap") == "1:14 'tap' isn't among the dictionary's shapes"
 }
 

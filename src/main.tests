@@ -53,6 +53,21 @@ test "signs follow each other, and a repeated sign has an interval of its own" w
   })
 }
 
+test "a pause takes time, and leaves the hand at rest" with scenarios {
+  with_tool(() => {
+    expect tier(run_csv("ME@a/50 _/25 ME"), "right place")
+      == "0,50,a,written 75,275,chest,dictionary"
+  })
+}
+
+test "an example that's too long to time is reported" with scenarios {
+  with_tool(() => {
+    expect run_csv("ME/9223372036854775806 ME/1").exit_code == 0
+    expect run_csv("ME/9223372036854775807 ME/1").stderr
+      == "<stdin>:1:1: this example lasts more than 9223372036854775807 ms\n"
+  })
+}
+
 test "an example with a mistake is reported, and the others are printed" with scenarios {
   with_tool(() => {
     output = run_csv("(1) ME CAT\n(2) BIRD\n(2) ME\n(3")

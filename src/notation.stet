@@ -2,7 +2,8 @@
 import ./dictionary
 import ./dictionary { Dictionary }
 import ./phrasing { Phrase, Step }
-import ./score { Beat, Detail, Example, Posture, Sign }
+import ./score { Beat, Example }
+import ./signs
 import ./source { Mistakes, Problem, Word }
 
 // Reports the first mistake in each step.
@@ -17,19 +18,21 @@ pub fn resolve(phrase: Phrase, lexicon: Dictionary) -> Example fails Mistakes {
 }
 
 fn beat(step: Step, lexicon: Dictionary) -> Beat {
-  word = step.sign
-  entry = lexicon.entry(word)
-  posture = Posture {
-    gloss: written(word.text),
-    shape: inherited(entry.form.shape),
-    place: inherited(entry.form.place),
-    move: entry.form.move.map(move => inherited(move)),
-    position: word.position,
-  }
+  if step.sign.text.cut('/').0 == dictionary.pause { return pause(step.sign, lexicon) }
 
-  sign = Sign { gloss: word.text, position: word.position, posture }
-  Beat { length: entry.length, length_origin: :dictionary, sign }
+  request = signs.parse(step.sign, lexicon)
+  sign = request.sign()
+  if request.length is some(length) { return Beat { length, length_origin: :written, sign } }
+  Beat { length: request.entry.length, length_origin: :dictionary, sign }
 }
 
-fn written(value: Str) -> Detail { Detail { value, origin: :written } }
-fn inherited(value: Str) -> Detail { Detail { value, origin: :dictionary } }
+// Reads _ or _/300.
+fn pause(word: Word, lexicon: Dictionary) -> Beat {
+  if word.cut('/').1 is some(written) {
+    return Beat { length: dictionary.parse_length(written), length_origin: :written, sign: none }
+  }
+
+  length = lexicon.defaults.length
+    else fail word.problem("this pause needs a length, as in _/300, since there's no default")
+  Beat { length, length_origin: :dictionary, sign: none }
+}

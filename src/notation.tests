@@ -9,13 +9,14 @@ fn mistakes(text: Str) -> Text {
   ""
 }
 
-test "a bare gloss inherits everything from the dictionary" {
-  [first] = beats("ME") else panic("there's one sign")
-  expect (first.length, first.length_origin) == (200, :dictionary)
-  expect first.sign.posture.gloss == written("ME")
-  expect first.sign.posture.shape == inherited("1")
-  expect first.sign.posture.place == inherited("chest")
-  expect first.sign.posture.move == inherited("tap")
+test "a length is written or inherited, for a sign or a pause" {
+  expect beats("ME ME/50 _ _/70").map(beat => (beat.length, beat.length_origin))
+    == [(200, :dictionary), (50, :written), (400, :dictionary), (70, :written)]
+}
+
+test "a pause needs a length from somewhere" {
+  expect mistakes("_/nd").starts_with("1:3 'nd' isn't a length")
+  expect resolve(phrasing.parse(source.words("_", 1)), dictionary.parse("")) fails Mistakes { .. }
 }
 
 test "every unknown gloss is reported" {

@@ -1,5 +1,5 @@
 // The rows that are printed for an example, with one kind of detail in each.
-import ./score { Beat, Detail, Posture }
+import ./score { Beat, Detail, Posture, written }
 import ./tier { Interval, Tier }
 import ./timeline { Timeline }
 
@@ -12,9 +12,10 @@ pub data Sheet { label: Text, times: List<Int>, rows: List<Row> }
 
 pub fn of(beats: [Beat], timeline: Timeline) -> List<Row> {
   var rows = List<Row>()
-  rows.push(beat_row("gloss", timeline.times, i => [
-    Detail { value: beats[i].sign.gloss, origin: :written },
-  ]))
+  rows.push(beat_row("gloss", timeline.times, i => {
+    if beats[i].sign is some(sign) { [written(sign.gloss)] } else { [] }
+  }))
+
   rows.push(beat_row("length", timeline.times, i => [
     Detail { value: "{beats[i].length}", origin: beats[i].length_origin },
   ]))

@@ -13,7 +13,7 @@ pub fn expand(beats: [Beat]) -> Timeline {
   claim if succeeds { is_timed(beats, result.times) }
 
   times = boundaries(beats)
-  hand = tier.of(times, beats.map(beat => some(beat.sign.posture)))
+  hand = tier.of(times, beats.map(beat => beat.sign?.posture))
   Timeline { times, hand }
 }
 
