@@ -4,12 +4,13 @@ import unicode
 import ./rows { Cell, Row, Sheet }
 import ./score { Detail }
 
-pub const legend = "Written: x   Inherited: (x) from the dictionary\n"
+pub const legend = "Written: x   Inherited: (x) from the dictionary, (~x) mirrored\n"
 
 fn marked(detail: Detail) -> Text {
   match detail.origin {
     :written => detail.value
     :dictionary => "({detail.value})"
+    :mirrored => "(~{detail.value})"
   }
 }
 

@@ -15,13 +15,21 @@ pub const pause = "_"
 // In milliseconds.
 pub type Length = Int where it > 0
 
-// What one hand does in a sign.
+// What the leading hand does in a sign.
 pub data Form { shape: Text, place: Text, move: Text? }
 
-pub data Entry { form: Form, length: Length }
+// The hand that doesn't lead a sign.
+pub type OtherHand = unused | mirror | base(Base)
+
+// A hand with a shape of its own, such as the page in READ. With no place, it goes where the sign
+// does.
+pub data Base { shape: Text, place: Text?, move: Text? }
+
+pub data Entry { form: Form, other_hand: OtherHand, length: Length }
 
 pub type Dictionary {
-  names: Set<(Kind, Text)> = Set(),
+  // Each name has its mirror image, which is itself unless it was listed in a pair.
+  names: Map<(Kind, Text), Text> = Map(),
   entries: Map<Text, Entry> = Map(),
   glosses_by_loose_spelling: Map<Text, Text> = Map(),
   pub readonly defaults: Defaults = Defaults {},
@@ -74,13 +82,19 @@ fn Dictionary.add_names(edit self, keyword: Word, names: [Word]) {
   }
 
   for word in names {
-    key = (kind, word.name())
-    if @names.has(key) {
-      fail word.problem("the {kind.name} '{word.text}' is listed twice")
-    }
-
-    @names.add(key)
+    (name, opposite) = if kind is :place | :move { word.cut('/') } else { (word, none) }
+    @add_name(kind, name, opposite?.text else name.text)
+    if opposite is some(other) { @add_name(kind, other, name.text) }
   }
+}
+
+fn Dictionary.add_name(edit self, kind: Kind, word: Word, mirror_image: Str) {
+  key = (kind, word.name())
+  if @names.has(key) {
+    fail word.problem("the {kind.name} '{word.text}' is listed twice")
+  }
+
+  @names[key] = mirror_image
 }
 
 fn Dictionary.set_defaults(edit self, keyword: Word, settings: [Word]) {
@@ -98,7 +112,9 @@ fn Dictionary.add_sign(edit self, keyword: Word, rest: [Word]) {
 
   if @entries.has(gloss) { fail word.problem("{gloss} is already in the dictionary") }
 
-  options = source.options(rest[1..], ["shape=", "place=", "move=", "ms="])
+  options = source.options(rest[1..], [
+    "shape=", "place=", "move=", "ms=", "mirror", "base-shape=", "base-place=", "base-move=",
+  ])
   form = Form {
     shape: @option(:shape, options.get("shape=")) else fail word.problem("{gloss} needs shape="),
     place: @option(:place, options.get("place=")) else fail word.problem("{gloss} needs place="),
@@ -110,7 +126,27 @@ fn Dictionary.add_sign(edit self, keyword: Word, rest: [Word]) {
     else fail word.problem("{gloss} needs ms=, since there's no default")
 
   @glosses_by_loose_spelling[loose_spelling(gloss)] = gloss
-  @entries[gloss] = Entry { form, length }
+  @entries[gloss] = Entry { form, other_hand: @other_hand(options), length }
+}
+
+fn Dictionary.other_hand(self, options: Map<Text, Word>) -> OtherHand {
+  shape = @option(:shape, options.get("base-shape=")) else {
+    if (options.get("base-place=") else options.get("base-move=")) is some(word) {
+      fail word.problem("a base hand needs base-shape=")
+    }
+
+    return if options.has("mirror") { :mirror } else { :unused }
+  }
+
+  if options.get("mirror") is some(word) {
+    fail word.problem("the other hand can't be both a mirror and a base")
+  }
+
+  :base(Base {
+    shape,
+    place: @option(:place, options.get("base-place=")),
+    move: @option(:move, options.get("base-move=")),
+  })
 }
 
 pub fn parse_length(word: Word) -> Length {
@@ -133,6 +169,11 @@ pub fn Dictionary.listed(self, kind: Kind, word: Word) -> Text {
 
 // The same, for a name that may have been left out.
 pub fn Dictionary.option(self, kind: Kind, value: read Word?) -> Text? { @listed(kind, try value) }
+
+// What a listed place or movement is called when the opposite hand makes it.
+pub fn Dictionary.mirror_image(self, kind: Kind, name: Str) -> Text {
+  @names.get((kind, copy name)) else panic("only listed names get into a sign")
+}
 
 pub fn Dictionary.entry(self, word: Word) -> Entry {
   gloss = word.name()

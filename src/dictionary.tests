@@ -54,3 +54,20 @@ test "a length is a whole number above zero" {
 test "an unknown keyword is reported" {
   expect mistakes("sing A").ends_with("default, sign but found 'sing'")
 }
+
+test "a pair of places or movements are each other's mirror images" {
+  dictionary = parse("places near/far chest\nmoves near")
+  expect ["near", "far", "chest"].map(name => dictionary.mirror_image(:place, name))
+    == ["far", "near", "chest"]
+  expect dictionary.mirror_image(:move, "near") == "near"
+  expect mistakes("shapes G/H") == "1:8 a name can't contain '/'"
+  expect mistakes("places x/y/z") == "1:10 a name can't contain '/'"
+  expect mistakes("places x/x") == "1:10 the place 'x' is listed twice"
+}
+
+test "the other hand has one job" {
+  expect mistakes("sign A shape=B place=side ms=1 mirror base-shape=5")
+    == "1:32 the other hand can't be both a mirror and a base"
+  expect mistakes("sign A shape=B place=side ms=1 base-move=tap")
+    == "1:42 a base hand needs base-shape="
+}

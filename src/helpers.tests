@@ -4,12 +4,16 @@ import ./source { Problem }
 
 pub const dictionary_text = """
   shapes 1 5 B G
-  places chest front a b
-  moves tap flap
+  places chest front a b ipsi/contra
+  moves tap flap toward/away
   default ms=400
   sign ME shape=1 place=chest move=tap ms=200
   sign TREE shape=5 place=front
   sign BIRD shape=G place=front move=flap ms=300
+  sign THINK shape=1 place=ipsi move=toward
+  sign HOUSE shape=B place=front move=toward ms=500 mirror
+  sign READ shape=1 place=front move=tap base-shape=B
+  sign LEARN shape=5 place=chest base-shape=B base-place=contra base-move=away
   """
 
 pub fn lexicon() -> dictionary.Dictionary { dictionary.parse(dictionary_text) }

@@ -17,17 +17,21 @@ test "the usual output is a chart" with scenarios {
   with_tool(() => {
     expected = """
       (line 1)
-      ms           0        200      600
-      gloss        |ME      |TREE    |
-      length       |(200)   |(400)   |
-      right sign   |ME      |TREE    |
-      right shape  |(1)     |(5)     |
-      right place  |(chest) |(front) |
-      right move   |(tap)   |
+      ms           0        200       700
+      gloss        |ME      |HOUSE    |
+      length       |(200)   |(500)    |
+      right sign   |ME      |HOUSE    |
+      right shape  |(1)     |(B)      |
+      right place  |(chest) |(front)  |
+      right move   |(tap)   |(toward) |
+      left sign             |(HOUSE)  |
+      left shape            |(~B)     |
+      left place            |(~front) |
+      left move             |(~away)  |
       """
-    expect run_command("dict", input: "ME TREE")
+    expect run_command("dict", input: "ME HOUSE")
       == CommandResult { stdout: "{chart.legend}\n{expected}\n\n" }
-    expect run_command("dict --width 30", input: "ME TREE").stdout.count("\nms ") == 2
+    expect run_command("dict --width 30", input: "ME HOUSE").stdout.count("\nms ") == 2
   })
 }
 

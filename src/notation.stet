@@ -21,7 +21,7 @@ fn beat(step: Step, lexicon: Dictionary) -> Beat {
   if step.sign.text.cut('/').0 == dictionary.pause { return pause(step.sign, lexicon) }
 
   request = signs.parse(step.sign, lexicon)
-  sign = request.sign()
+  sign = request.sign(lexicon)
   if request.length is some(length) { return Beat { length, length_origin: :written, sign } }
   Beat { length: request.entry.length, length_origin: :dictionary, sign }
 }

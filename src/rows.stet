@@ -19,7 +19,9 @@ pub fn of(beats: [Beat], timeline: Timeline) -> List<Row> {
   rows.push(beat_row("length", timeline.times, i => [
     Detail { value: "{beats[i].length}", origin: beats[i].length_origin },
   ]))
-  rows + hand_rows("right", timeline.hand)
+  rows
+    + hand_rows("right", timeline.hands.dominant)
+    + hand_rows("left", timeline.hands.non_dominant)
 }
 
 // A row with a cell for each beat that has details.

@@ -4,7 +4,7 @@ import ./dictionary { Length }
 import ./source { Position }
 
 // Where a detail came from. All but `written` are inherited.
-pub type Origin = written | dictionary
+pub type Origin = written | dictionary | mirrored
 
 pub data Detail { value: Text, origin: Origin }
 
@@ -14,7 +14,25 @@ pub fn from_dictionary(value: Str) -> Detail { Detail { value, origin: :dictiona
 // What one hand is doing. `position` is that of its sign, and tells a sign from its repetition.
 pub data Posture { gloss: Detail, shape: Detail, place: Detail, move: Detail?, position: Position }
 
-pub data Sign { gloss: Text, position: Position, posture: Posture }
+pub type Role = dominant | non_dominant
+
+pub table Role.other(self) -> Role {
+  :dominant     => :non_dominant
+  :non_dominant => :dominant
+}
+
+// One value for each hand.
+pub data Hands<T> { dominant: T, non_dominant: T }
+
+pub fn Hands.of(self, role: Role) -> edit T {
+  match role {
+    :dominant => @dominant
+    :non_dominant => @non_dominant
+  }
+}
+
+// A hand that the sign doesn't need has no posture.
+pub data Sign { gloss: Text, position: Position, postures: Hands<Posture?> }
 
 // A stretch of time in which nothing changes. A pause has no sign.
 pub data Beat { length: Length, length_origin: Origin, sign: Sign? }

@@ -1,7 +1,7 @@
 // One written sign, such as BIRD@a/shape=5/600, and what it asks of the hands.
 import ./dictionary
-import ./dictionary { Dictionary, Entry, Length }
-import ./score { Detail, Posture, Sign, from_dictionary, written }
+import ./dictionary { Dictionary, Entry, Kind, Length, OtherHand }
+import ./score { Detail, Hands, Origin, Posture, Role, Sign, from_dictionary, written }
 import ./source
 import ./source { Word }
 
@@ -13,6 +13,8 @@ pub data Request {
   place: Text?,
   move: Text?,
   length: Length?,
+  lead: Role,
+  other_hand: OtherHand?,
 }
 
 pub fn parse(word: Word, lexicon: Dictionary) -> Request {
@@ -22,7 +24,10 @@ pub fn parse(word: Word, lexicon: Dictionary) -> Request {
 
   lengths = parts[1..].filter(is_number)
   if lengths.size > 1 { fail lengths[1].problem("the length is given twice") }
-  options = source.options(parts[1..].filter(part => not is_number(part)), ["shape=", "move="])
+  options = source.options(parts[1..].filter(part => not is_number(part)), [
+    "shape=", "move=", "nd", "1h", "2h",
+  ])
+  if options.has("1h") and options.has("2h") { fail word.problem("a sign can't be both 1h and 2h") }
 
   Request {
     gloss,
@@ -31,6 +36,14 @@ pub fn parse(word: Word, lexicon: Dictionary) -> Request {
     place: lexicon.option(:place, place),
     move: lexicon.option(:move, options.get("move=")),
     length: lengths.first().map(length => dictionary.parse_length(length)),
+    lead: if options.has("nd") { :non_dominant } else { :dominant },
+    other_hand: if options.has("1h") {
+      :unused
+    } else if options.has("2h") {
+      :mirror
+    } else {
+      none
+    },
   }
 }
 
@@ -38,19 +51,78 @@ fn is_number(word: Word) -> Bool {
   not word.text.is_empty() and word.text.chars.all(c => c.is_digit())
 }
 
-pub fn Request.sign(self) -> Sign {
-  form = @entry.form
-  posture = Posture {
-    gloss: written(@gloss.text),
-    shape: written_or(@shape, form.shape),
-    place: written_or(@place, form.place),
-    move: @move.map(move => written(move)) else form.move.map(move => from_dictionary(move)),
-    position: @gloss.position,
+pub fn Request.sign(self, lexicon: Dictionary) -> Sign {
+  // The leading hand has every detail that was written, and the dictionary's shape if none was.
+  claim result.postures.of(@lead) is some(posture)
+    and posture.shape.value == (@shape else @entry.form.shape)
+    and (if @shape is some(shape) { posture.shape == written(shape) })
+    and (if @place is some(place) { posture.place == written(place) })
+    and (if @move is some(move) { posture.move == written(move) })
+
+  // Neither hand has a detail that's marked as written and wasn't.
+  claim every role: Role {
+    if result.postures.of(role) is some(posture) {
+      is_honest(posture.shape, @shape)
+        and is_honest(posture.place, @place)
+        and is_honest(posture.move, @move)
+    }
   }
 
-  Sign { gloss: @gloss.text, position: @gloss.position, posture }
+  lead = @leading_posture(lexicon)
+  other = @other_posture(lead, lexicon)
+  postures: Hands<Posture?> = match @lead {
+    :dominant => Hands { dominant: lead, non_dominant: other }
+    :non_dominant => Hands { dominant: other, non_dominant: lead }
+  }
+
+  Sign { gloss: @gloss.text, position: @gloss.position, postures }
 }
 
-fn written_or(given: Text?, inherited: Str) -> Detail {
-  if given is some(value) { written(value) } else { from_dictionary(inherited) }
+spec fn is_honest(shown: Detail?, given: Text?) -> Bool {
+  if shown is some(detail) and detail.origin == :written { given == detail.value } else { true }
 }
+
+fn Request.leading_posture(self, lexicon: Dictionary) -> Posture {
+  form = @entry.form
+  Posture {
+    gloss: written(@gloss.text),
+    shape: @shape.map(written) else from_dictionary(form.shape),
+    place: @place.map(written) else @inherit(:place, form.place, lexicon),
+    move: @move.map(written) else form.move.map(move => @inherit(:move, move, lexicon)),
+    position: @gloss.position,
+  }
+}
+
+fn Request.other_posture(self, lead: Posture, lexicon: Dictionary) -> Posture? {
+  // The gloss's origin says who called for a second hand.
+  origin: Origin = if @other_hand is none { :dictionary } else { :written }
+  gloss = Detail { value: @gloss.text, origin }
+
+  match @other_hand else @entry.other_hand {
+    :unused => none
+    :mirror => Posture {
+      gloss,
+      shape: mirrored(lead.shape.value),
+      place: mirrored(lexicon.mirror_image(:place, lead.place.value)),
+      move: lead.move.map(move => mirrored(lexicon.mirror_image(:move, move.value))),
+      position: lead.position,
+    }
+    :base(base) => Posture {
+      gloss,
+      shape: from_dictionary(base.shape),
+      place: base.place.map(place => @inherit(:place, place, lexicon)) else lead.place,
+      move: base.move.map(move => @inherit(:move, move, lexicon)),
+      position: lead.position,
+    }
+  }
+}
+
+// The dictionary describes a sign as the dominant hand leads it. Led by the other, it's reflected.
+fn Request.inherit(self, kind: Kind, name: Str, lexicon: Dictionary) -> Detail {
+  match @lead {
+    :dominant => from_dictionary(name)
+    :non_dominant => from_dictionary(lexicon.mirror_image(kind, name))
+  }
+}
+
+fn mirrored(value: Str) -> Detail { Detail { value, origin: :mirrored } }

@@ -2,13 +2,16 @@ import ./helpers
 
 fn request(text: Str) -> Request { parse(source.words(text, 1)[0], helpers.lexicon()) }
 
-fn describe(posture: Posture) -> Text {
+fn describe(hand: Posture?) -> Text {
+  posture = hand else return "unused"
   var details: List<Detail> = [posture.shape, posture.place]
   if posture.move is some(move) { details.push(move) }
   details.map(detail => "{detail.value}:{detail.origin}").join(" ")
 }
 
-fn dominant(text: Str) -> Text { describe(request(text).sign().posture) }
+fn postures(text: Str) -> Hands<Posture?> { request(text).sign(helpers.lexicon()).postures }
+fn dominant(text: Str) -> Text { describe(postures(text).dominant) }
+fn non_dominant(text: Str) -> Text { describe(postures(text).non_dominant) }
 
 fn mistake(text: Str) -> Text {
   _ = request(text) catch source.Problem(problem) { return helpers.listing([problem]) }
@@ -27,6 +30,38 @@ test "what's written wins, and the rest is still inherited" {
 
 test "a detail is written even if the dictionary has the same one" {
   expect dominant("ME@chest") == "1:dictionary chest:written tap:dictionary"
+}
+
+test "a mirroring hand copies what the leading one really does" {
+  expect non_dominant("ME") == "unused"
+  expect non_dominant("HOUSE") == "B:mirrored front:mirrored away:mirrored"
+  expect non_dominant("HOUSE@a/shape=5") == "5:mirrored a:mirrored away:mirrored"
+  expect non_dominant("THINK/2h") == "1:mirrored contra:mirrored away:mirrored"
+}
+
+test "the other hand's gloss says who called for it" {
+  expect postures("HOUSE").non_dominant?.gloss == from_dictionary("HOUSE")
+  expect postures("ME/2h").non_dominant?.gloss == written("ME")
+}
+
+test "a base hand keeps its shape, and follows the sign unless it has a place of its own" {
+  expect non_dominant("READ/shape=G") == "B:dictionary front:dictionary"
+  expect non_dominant("READ@a") == "B:dictionary a:written"
+  expect non_dominant("LEARN@a") == "B:dictionary contra:dictionary away:dictionary"
+}
+
+test "1h and 2h overrule the dictionary" {
+  expect non_dominant(each("HOUSE/1h", "READ/1h")) == "unused"
+  expect non_dominant("READ/2h") == "1:mirrored front:mirrored tap:mirrored"
+  expect mistake("ME/1h/2h") == "1:1 a sign can't be both 1h and 2h"
+}
+
+test "the non-dominant hand leads a reflection of the dictionary's sign" {
+  expect dominant("THINK/nd") == "unused"
+  expect non_dominant("THINK/nd") == "1:dictionary contra:dictionary away:dictionary"
+  expect non_dominant("THINK@ipsi/nd") == "1:dictionary ipsi:written away:dictionary"
+  expect dominant("THINK/nd/2h") == "1:mirrored ipsi:mirrored toward:mirrored"
+  expect dominant("LEARN/nd") == "B:dictionary ipsi:dictionary toward:dictionary"
 }
 
 test "a wrong detail is reported at its own column" {

@@ -1,10 +1,10 @@
 // Lays an example's beats end to end, and makes a tier for each part of the body.
-import ./score { Beat, Posture }
+import ./score { Beat, Hands, Posture }
 import ./tier
 import ./tier { Tier, is_rising }
 
 // Beat i lasts from `times[i]` to `times[i + 1]`.
-pub data Timeline { times: List<Int>, hand: Tier<Posture> }
+pub data Timeline { times: List<Int>, hands: Hands<Tier<Posture>> }
 
 // The example's end doesn't fit in an Int.
 pub data TooLong {}
@@ -13,8 +13,12 @@ pub fn expand(beats: [Beat]) -> Timeline {
   claim if succeeds { is_timed(beats, result.times) }
 
   times = boundaries(beats)
-  hand = tier.of(times, beats.map(beat => beat.sign?.posture))
-  Timeline { times, hand }
+  hands = Hands {
+    dominant: tier.of(times, beats.map(beat => beat.sign?.postures.dominant)),
+    non_dominant: tier.of(times, beats.map(beat => beat.sign?.postures.non_dominant)),
+  }
+
+  Timeline { times, hands }
 }
 
 // The first beat starts at 0, and each lasts for its length and ends where the next one starts.
