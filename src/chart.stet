@@ -23,7 +23,7 @@ data Block { times: [Int], edges: List<Int> }
 // too wide by itself sticks out.
 pub fn draw(sheet: Sheet, width: Int) -> Text {
   margin = (sheet.rows.map(row => row.name.size).max() else 0) + 2
-  var text = "({sheet.label})\n", first = 0
+  var text = "({sheet.label}) {sheet.dominant} hand dominant\n", first = 0
   while first < sheet.times.size - 1 {
     block = fit_block(sheet.rows, sheet.times[first..], margin, width)
     text.add("{ruler(block)}\n")

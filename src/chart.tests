@@ -5,6 +5,7 @@ fn cell(start: Int, end: Int, value: Str) -> Cell {
 fn sample() -> Sheet {
   Sheet {
     label: "1",
+    dominant: :left,
     times: [0, 100, 20000, 20001],
     rows: [
       Row {
@@ -20,7 +21,7 @@ fn sample() -> Sheet {
 
 test "equal times are in the same column, however wide the characters are" {
   expected = """
-    (1)
+    (1) left hand dominant
     ms     0   100 20000 20001
     gloss  |TÚ |手 |A    |
     gap    |a  |   |b    |
@@ -32,7 +33,7 @@ test "equal times are in the same column, however wide the characters are" {
 
 test "an example that's too wide goes on below" {
   expected = """
-    (1)
+    (1) left hand dominant
     ms     0   100
     gloss  |TÚ |
     gap    |a  |

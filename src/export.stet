@@ -2,7 +2,7 @@
 import csv
 import ./rows { Sheet }
 
-pub const header = "example,tier,start_ms,end_ms,value,origin\n"
+pub const header = "example,dominant,tier,start_ms,end_ms,value,origin\n"
 
 pub fn lines(sheet: Sheet) -> Text {
   var writer = csv.Writer.for_programs(',', line_ending: :lf)
@@ -11,6 +11,7 @@ pub fn lines(sheet: Sheet) -> Text {
       for detail in cell.value {
         writer.write_row([
           sheet.label,
+          sheet.dominant.name,
           row.name,
           "{cell.start}",
           "{cell.end}",

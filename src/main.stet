@@ -7,6 +7,7 @@ import printf
 import ./chart
 import ./dictionary
 import ./export
+import ./score { Side }
 import ./source { Mistakes, Problem }
 import ./translate
 
@@ -14,6 +15,7 @@ import ./translate
 data Options {
   dictionary: cli.File,     // the group's signs, and the names that they use
   examples: cli.File?,      // one example on each line (standard input, if left out)
+  dominant: Side = :right,  // the dominant hand, in examples that don't name one
   format: Format = :chart,  // a chart to read, or CSV for other programs
   width: Width = 100,       // wrap a chart at N columns
 }
@@ -22,7 +24,11 @@ type Format = chart | csv
 type Width = Int where it > 0
 
 Options is cli.Cli {
-  dictionary as "DICTIONARY", examples as "EXAMPLES", format as "--format", width as "--width"
+  dictionary as "DICTIONARY",
+  examples as "EXAMPLES",
+  dominant as "--dominant",
+  format as "--format",
+  width as "--width"
 }
 
 const examples_have_problems: u8 = 1
@@ -45,7 +51,7 @@ fn print_examples(
     :csv => export.header
   })
 
-  translate.each_example(text, lexicon, sheet => add(match options.format {
+  translate.each_example(text, lexicon, options.dominant, sheet => add(match options.format {
     :chart => chart.draw(sheet, options.width)
     :csv => export.lines(sheet)
   }))

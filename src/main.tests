@@ -16,7 +16,7 @@ fn tier(output: CommandResult, name: Str) -> Text {
 test "the usual output is a chart" with scenarios {
   with_tool(() => {
     expected = """
-      (line 1)
+      (line 1) right hand dominant
       ms           0        200       700
       gloss        |ME      |HOUSE    |
       length       |(200)   |(500)    |
@@ -38,12 +38,12 @@ test "the usual output is a chart" with scenarios {
 test "CSV has a line for each detail" with scenarios {
   with_tool(() => {
     expected = """
-      example,tier,start_ms,end_ms,value,origin
-      "1,a",gloss,0,400,TREE,written
-      "1,a",length,0,400,400,dictionary
-      "1,a",right sign,0,400,TREE,written
-      "1,a",right shape,0,400,5,dictionary
-      "1,a",right place,0,400,front,dictionary
+      example,dominant,tier,start_ms,end_ms,value,origin
+      "1,a",right,gloss,0,400,TREE,written
+      "1,a",right,length,0,400,400,dictionary
+      "1,a",right,right sign,0,400,TREE,written
+      "1,a",right,right shape,0,400,5,dictionary
+      "1,a",right,right place,0,400,front,dictionary
 
       """
     expect run_csv("(1,a) TREE") == CommandResult { stdout: expected }
@@ -54,6 +54,26 @@ test "signs follow each other, and a repeated sign has an interval of its own" w
   with_tool(() => {
     expect tier(run_csv("ME ME BIRD"), "right shape")
       == "0,200,1,dictionary 200,400,1,dictionary 400,700,G,dictionary"
+  })
+}
+
+test "changing the dominant hand swaps the hands, and no times" with scenarios {
+  with_tool(() => {
+    (first, second) = ("0,200,ME,written", "200,600,TREE,written")
+    for output in [
+      run_command("dict --format csv --dominant left", input: "ME TREE/nd"),
+      run_csv("/left ME TREE/nd"),
+      run_csv("/swap ME TREE/nd"),
+      run_csv("/left ME /swap TREE"),
+    ] {
+      expect (tier(output, "left sign"), tier(output, "right sign")) == (first, second)
+    }
+  })
+}
+
+test "an example's own dominant hand wins over the option" with scenarios {
+  with_tool(() => {
+    expect run_command("dict --format csv --dominant left", input: "/right ME") == run_csv("ME")
   })
 }
 

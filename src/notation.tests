@@ -1,7 +1,9 @@
 import ./helpers
+import ./phrasing
+import ./source
 
 fn beats(text: Str) -> List<Beat> {
-  resolve(phrasing.parse(source.words(text, 1)), helpers.lexicon()).beats
+  resolve(phrasing.parse(source.words(text, 1)).steps, helpers.lexicon())
 }
 
 fn mistakes(text: Str) -> Text {
@@ -16,7 +18,9 @@ test "a length is written or inherited, for a sign or a pause" {
 
 test "a pause needs a length from somewhere" {
   expect mistakes("_/nd").starts_with("1:3 'nd' isn't a length")
-  expect resolve(phrasing.parse(source.words("_", 1)), dictionary.parse("")) fails Mistakes { .. }
+  expect resolve(phrasing.parse(source.words("_", 1)).steps, dictionary.parse("")) fails Mistakes {
+    ..,
+  }
 }
 
 test "every unknown gloss is reported" {

@@ -1,11 +1,13 @@
 // The structure of the notation: where each example begins, and which words make up each of its
 // steps. Nothing here looks at the dictionary.
+import ./score { Role, Side }
 import ./source { Problem, Word }
 
-// What is written for one stretch of time.
-pub data Step { sign: Word }
+// What is written for one stretch of time. `lead` is the hand that's dominant by now.
+pub data Step { sign: Word, lead: Role }
 
-pub data Phrase { label: Text, steps: List<Step> }
+// `dominant` is none unless the example says which hand it is.
+pub data Phrase { label: Text, dominant: Side?, steps: List<Step> }
 
 // Returns the words of each example. An example is one line, unless that ends with a backslash.
 pub fn split_examples(text: Str) -> List<List<Word>> {
@@ -25,10 +27,28 @@ pub fn split_examples(text: Str) -> List<List<Word>> {
 pub fn parse(words: [Word]) -> Phrase fails Problem {
   require not words.is_empty()
 
-  (label, body) = split_label(words)
-  steps = body.map(sign => Step { sign })
+  (label, rest) = split_label(words)
+  (dominant, body) = split_side(rest)
+
+  var steps = List<Step>(), lead: Role = :dominant
+  for word in body {
+    match word.text {
+      "/swap" => lead = lead.other()
+      "/left" | "/right" =>
+        fail word.problem("{word.text} only goes at the start; later on, write /swap")
+      else => steps.push(Step { sign: word, lead })
+    }
+  }
+
   if steps.is_empty() { fail words[0].problem("this example has no signs") }
-  Phrase { label, steps }
+  Phrase { label, dominant, steps }
+}
+
+fn split_side(words: [Word]) -> (Side?, [Word]) {
+  first = words.first() else return (none, words)
+  side =
+    Side.all.first_where(each_side => first.text == "/{each_side.name}") else return (none, words)
+  (side, words[1..])
 }
 
 // An example may begin with a label such as (1a). If it doesn't, it's known by its line.

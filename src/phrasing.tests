@@ -21,3 +21,15 @@ test "a label is whole, and has signs after it" {
   expect mistake("(\u{1b}) YO") == "1: a label can't contain a control character"
   expect mistake("(1a)") == "1: this example has no signs"
 }
+
+test "an example may begin by naming its dominant hand" {
+  expect phrase("(1) /left YO").dominant == :left
+  expect phrase("/right YO").dominant == :right
+  expect phrase("YO").dominant is none
+  expect mistake("YO /left YO") == "4: /left only goes at the start; later on, write /swap"
+}
+
+test "/swap changes the lead until the next one, and isn't a step" {
+  expect phrase("A /swap B C /swap D").steps.map(step => step.lead)
+    == [:dominant, :non_dominant, :non_dominant, :dominant]
+}

@@ -1,5 +1,5 @@
 // The rows that are printed for an example, with one kind of detail in each.
-import ./score { Beat, Detail, Posture, written }
+import ./score { Beat, Detail, Posture, Side, written }
 import ./tier { Interval, Tier }
 import ./timeline { Timeline }
 
@@ -8,9 +8,9 @@ pub type Cell = Interval<List<Detail>>
 // The cells are in order, and each starts and ends where a beat does.
 pub data Row { name: Text, cells: List<Cell> }
 
-pub data Sheet { label: Text, times: List<Int>, rows: List<Row> }
+pub data Sheet { label: Text, dominant: Side, times: List<Int>, rows: List<Row> }
 
-pub fn of(beats: [Beat], timeline: Timeline) -> List<Row> {
+pub fn of(beats: [Beat], timeline: Timeline, dominant: Side) -> List<Row> {
   var rows = List<Row>()
   rows.push(beat_row("gloss", timeline.times, i => {
     if beats[i].sign is some(sign) { [written(sign.gloss)] } else { [] }
@@ -19,9 +19,33 @@ pub fn of(beats: [Beat], timeline: Timeline) -> List<Row> {
   rows.push(beat_row("length", timeline.times, i => [
     Detail { value: "{beats[i].length}", origin: beats[i].length_origin },
   ]))
+  rows.append(hand_rows(:right, hand_on(:right, timeline, dominant)))
+  rows.append(hand_rows(:left, hand_on(:left, timeline, dominant)))
   rows
-    + hand_rows("right", timeline.hands.dominant)
-    + hand_rows("left", timeline.hands.non_dominant)
+}
+
+// Changing the dominant hand exchanges the cells of the right hand's four rows with the left's. All
+// the other cells stay as they are, and so does every time.
+pub proof fn dominance_only_swaps_hands(beats: [Beat], timeline: Timeline) {
+  spec right_handed = of(beats, timeline, :right)
+  spec left_handed = of(beats, timeline, :left)
+  claim left_handed.size == right_handed.size
+  claim every i in 0..left_handed.size {
+    left_handed[i].name == right_handed[i].name
+      and left_handed[i].cells == right_handed[counterpart(i)].cells
+  }
+}
+
+spec fn counterpart(row: Int) -> Int {
+  match row {
+    2..=5 => row + 4
+    6..=9 => row - 4
+    else => row
+  }
+}
+
+fn hand_on(side: Side, timeline: Timeline, dominant: Side) -> read Tier<Posture> {
+  timeline.hands.of(if side == dominant { :dominant } else { :non_dominant })
 }
 
 // A row with a cell for each beat that has details.
@@ -37,7 +61,7 @@ fn beat_row(name: Str, times: [Int], details: fn(Int) -> List<Detail>) -> Row {
   Row { name, cells }
 }
 
-fn hand_rows(side: Str, hand: Tier<Posture>) -> List<Row> {
+fn hand_rows(side: Side, hand: Tier<Posture>) -> List<Row> {
   [
     Row { name: "{side} sign", cells: cells_of(hand, posture => posture.gloss) },
     Row { name: "{side} shape", cells: cells_of(hand, posture => posture.shape) },

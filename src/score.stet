@@ -1,5 +1,5 @@
-// An example with every detail filled in. The notation is read into this, and the tiers are made
-// from it.
+// An example as a list of beats, with every detail filled in. The notation is read into these
+// types, and the tiers are made from them.
 import ./dictionary { Length }
 import ./source { Position }
 
@@ -14,11 +14,22 @@ pub fn from_dictionary(value: Str) -> Detail { Detail { value, origin: :dictiona
 // What one hand is doing. `position` is that of its sign, and tells a sign from its repetition.
 pub data Posture { gloss: Detail, shape: Detail, place: Detail, move: Detail?, position: Position }
 
+pub type Side = right | left
+
+// Hands are known by their roles at the start of an example. They only get their sides when the
+// finished tiers are named, so the choice of dominant hand can't reach a time or a shape.
 pub type Role = dominant | non_dominant
 
 pub table Role.other(self) -> Role {
   :dominant     => :non_dominant
   :non_dominant => :dominant
+}
+
+pub table Role.side(self, dominant_side: Side) -> Side {
+  :dominant     | :right => :right
+  :dominant     | :left  => :left
+  :non_dominant | :right => :left
+  :non_dominant | :left  => :right
 }
 
 // One value for each hand.
@@ -36,5 +47,3 @@ pub data Sign { gloss: Text, position: Position, postures: Hands<Posture?> }
 
 // A stretch of time in which nothing changes. A pause has no sign.
 pub data Beat { length: Length, length_origin: Origin, sign: Sign? }
-
-pub data Example { label: Text, beats: List<Beat> }

@@ -17,7 +17,8 @@ pub data Request {
   other_hand: OtherHand?,
 }
 
-pub fn parse(word: Word, lexicon: Dictionary) -> Request {
+// `usual_lead` leads the sign, unless that says /nd.
+pub fn parse(word: Word, usual_lead: Role, lexicon: Dictionary) -> Request {
   parts = word.split('/')
   (gloss, place) = parts[0].cut('@')
   entry = lexicon.entry(gloss)
@@ -36,7 +37,7 @@ pub fn parse(word: Word, lexicon: Dictionary) -> Request {
     place: lexicon.option(:place, place),
     move: lexicon.option(:move, options.get("move=")),
     length: lengths.first().map(length => dictionary.parse_length(length)),
-    lead: if options.has("nd") { :non_dominant } else { :dominant },
+    lead: if options.has("nd") { usual_lead.other() } else { usual_lead },
     other_hand: if options.has("1h") {
       :unused
     } else if options.has("2h") {

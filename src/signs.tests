@@ -1,6 +1,8 @@
 import ./helpers
 
-fn request(text: Str) -> Request { parse(source.words(text, 1)[0], helpers.lexicon()) }
+fn request(text: Str) -> Request {
+  parse(source.words(text, 1)[0], :dominant, helpers.lexicon())
+}
 
 fn describe(hand: Posture?) -> Text {
   posture = hand else return "unused"

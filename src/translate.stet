@@ -4,11 +4,18 @@ import ./notation
 import ./phrasing
 import ./rows
 import ./rows { Sheet }
+import ./score { Side }
 import ./source { Mistakes, Problem }
 import ./timeline
 
 // Passes each example that can be read to `show`, and returns the problems of all of them.
-pub fn each_example<E>(text: Str, lexicon: Dictionary, show: fn(Sheet) fails E) -> List<Problem> {
+// `usual_side` is dominant in those that don't name a hand.
+pub fn each_example<E>(
+  text: Str,
+  lexicon: Dictionary,
+  usual_side: Side,
+  show: fn(Sheet) fails E,
+) -> List<Problem> {
   var problems = List<Problem>(), labels = Set<Text>()
   for words in phrasing.split_examples(text) {
     phrase = phrasing.parse(words) catch problem {
@@ -23,20 +30,22 @@ pub fn each_example<E>(text: Str, lexicon: Dictionary, show: fn(Sheet) fails E) 
     }
 
     labels.add(phrase.label)
-    example = notation.resolve(phrase, lexicon) catch Mistakes(found) {
+    beats = notation.resolve(phrase.steps, lexicon) catch Mistakes(found) {
       problems.extend(found.problems)
       continue
     }
 
-    expanded = timeline.expand(example.beats) catch timeline.TooLong {} {
+    expanded = timeline.expand(beats) catch timeline.TooLong {} {
       problems.push(words[0].problem("this example lasts more than {Int.max_value()} ms"))
       continue
     }
 
+    dominant = phrase.dominant else usual_side
     show(Sheet {
-      label: example.label,
+      label: phrase.label,
+      dominant,
       times: expanded.times,
-      rows: rows.of(example.beats, expanded),
+      rows: rows.of(beats, expanded, dominant),
     })
   }
 
