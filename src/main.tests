@@ -77,6 +77,26 @@ test "an example's own dominant hand wins over the option" with scenarios {
   })
 }
 
+test "each hand can make a sign at the same time" with scenarios {
+  with_tool(() => {
+    output = run_csv("BIRD & TREE/nd")
+    expect output.exit_code == 0
+    expect tier(output, "right shape") == "0,400,G,dictionary"
+    expect tier(output, "left shape") == "0,400,5,dictionary"
+  })
+}
+
+test "a sign that needs a busy hand is reported, and neither hand makes it" with scenarios {
+  with_tool(() => {
+    output = run_csv("/left BIRD & HOUSE ME")
+    expect output.exit_code == 1
+    expect output.stderr == "<stdin>:1:14: HOUSE needs the left hand, which is making BIRD\n"
+    expect tier(output, "left shape") == "0,500,G,dictionary 500,700,1,dictionary"
+    expect tier(output, "right shape") == ""
+    expect tier(output, "not made") == "0,500,HOUSE,written"
+  })
+}
+
 test "a pause takes time, and leaves the hand at rest" with scenarios {
   with_tool(() => {
     expect tier(run_csv("ME@a/50 _/25 ME"), "right place")

@@ -1,9 +1,10 @@
 // Gives each word of an example its meaning, and fills in from the dictionary what was left out.
 import ./dictionary
-import ./dictionary { Dictionary }
+import ./dictionary { Dictionary, Length }
 import ./phrasing { Step }
-import ./score { Beat }
+import ./score { Beat, Origin }
 import ./signs
+import ./signs { Request }
 import ./source { Mistakes, Problem, Word }
 
 // Reports the first mistake in each step.
@@ -18,21 +19,43 @@ pub fn resolve(steps: [Step], lexicon: Dictionary) -> List<Beat> fails Mistakes 
 }
 
 fn beat(step: Step, lexicon: Dictionary) -> Beat {
-  if step.sign.text.cut('/').0 == dictionary.pause { return pause(step.sign, lexicon) }
+  if step.signs.first_where(is_pause) is some(word) {
+    if step.signs.size > 1 { fail word.problem("a pause can't be joined to anything") }
+    return pause(word, lexicon)
+  }
 
-  request = signs.parse(step.sign, step.lead, lexicon)
-  sign = request.sign(lexicon)
-  if request.length is some(length) { return Beat { length, length_origin: :written, sign } }
-  Beat { length: request.entry.length, length_origin: :dictionary, sign }
+  requests = step.signs.map(word => signs.parse(word, step.lead, lexicon))
+  (length, length_origin) = shared_length(requests)
+  Beat { length, length_origin, signs: requests.map(request => request.sign(lexicon)) }
 }
+
+// Signs that are made at once start and end together. A written length is for all of them, and
+// otherwise they take as long as the slowest.
+fn shared_length(requests: [Request]) -> (Length, Origin) {
+  var given: Length? = none
+  for request in requests {
+    length = request.length else continue
+    if given is some(other) and other != length {
+      fail request.gloss.problem("signs that are joined by & can't have different lengths")
+    }
+
+    given = length
+  }
+
+  if given is some(length) { return (length, :written) }
+  slowest = requests.max_by(request => request.entry.length) else panic("a step has a sign")
+  (slowest.entry.length, :dictionary)
+}
+
+fn is_pause(word: Word) -> Bool { word.text.cut('/').0 == dictionary.pause }
 
 // Reads _ or _/300.
 fn pause(word: Word, lexicon: Dictionary) -> Beat {
   if word.cut('/').1 is some(written) {
-    return Beat { length: dictionary.parse_length(written), length_origin: :written, sign: none }
+    return Beat { length: dictionary.parse_length(written), length_origin: :written, signs: [] }
   }
 
   length = lexicon.defaults.length
     else fail word.problem("this pause needs a length, as in _/300, since there's no default")
-  Beat { length, length_origin: :dictionary, sign: none }
+  Beat { length, length_origin: :dictionary, signs: [] }
 }

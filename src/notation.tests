@@ -16,6 +16,15 @@ test "a length is written or inherited, for a sign or a pause" {
     == [(200, :dictionary), (50, :written), (400, :dictionary), (70, :written)]
 }
 
+test "joined signs share a length" {
+  expect beats("ME & TREE/nd ME/50 & TREE/nd ME/50 & TREE/50")
+      .map(beat => (beat.length, beat.length_origin))
+    == [(400, :dictionary), (50, :written), (50, :written)]
+  expect mistakes("ME/50 & TREE/60")
+    == "1:9 signs that are joined by & can't have different lengths"
+  expect mistakes("ME & _") == "1:6 a pause can't be joined to anything"
+}
+
 test "a pause needs a length from somewhere" {
   expect mistakes("_/nd").starts_with("1:3 'nd' isn't a length")
   expect resolve(phrasing.parse(source.words("_", 1)).steps, dictionary.parse("")) fails Mistakes {

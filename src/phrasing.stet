@@ -4,7 +4,7 @@ import ./score { Role, Side }
 import ./source { Problem, Word }
 
 // What is written for one stretch of time. `lead` is the hand that's dominant by now.
-pub data Step { sign: Word, lead: Role }
+pub data Step { signs: List<Word>, lead: Role }
 
 // `dominant` is none unless the example says which hand it is.
 pub data Phrase { label: Text, dominant: Side?, steps: List<Step> }
@@ -30,19 +30,55 @@ pub fn parse(words: [Word]) -> Phrase fails Problem {
   (label, rest) = split_label(words)
   (dominant, body) = split_side(rest)
 
-  var steps = List<Step>(), lead: Role = :dominant
-  for word in body {
-    match word.text {
-      "/swap" => lead = lead.other()
-      "/left" | "/right" =>
-        fail word.problem("{word.text} only goes at the start; later on, write /swap")
-      else => steps.push(Step { sign: word, lead })
-    }
+  var reader = Reader {}, at = 0
+  while at < body.size { at += reader.read(body[at..]) }
+
+  if reader.steps.is_empty() { fail words[0].problem("this example has no signs") }
+  Phrase { label, dominant, steps: reader.steps }
+}
+
+type Reader { steps: List<Step> = [], lead: Role = :dominant }
+
+// Reads one step or one mark from the start of `words`, and returns how many words that took.
+fn Reader.read(edit self, words: [Word]) -> Int {
+  require not words.is_empty()
+
+  word = words[0]
+  match word.text {
+    "/swap" => @lead = @lead.other()
+    "/left" | "/right" =>
+      fail word.problem("{word.text} only goes at the start; later on, write /swap")
+    else => return @read_step(words)
   }
 
-  if steps.is_empty() { fail words[0].problem("this example has no signs") }
-  Phrase { label, dominant, steps }
+  1
 }
+
+// Reads a sign, or several that are joined by &.
+fn Reader.read_step(edit self, words: [Word]) -> Int {
+  require not words.is_empty()
+
+  if not is_sign(words[0]) {
+    fail words[0].problem("expected a sign but found '{words[0].text}'")
+  }
+
+  var signs: List<Word> = [words[0]], at = 1
+  while words.get(at) is some(join) and join.text == "&" {
+    next = words.get(at + 1)
+    if next is some(sign) and is_sign(sign) {
+      signs.push(sign)
+    } else {
+      fail join.problem("expected a sign after '&'")
+    }
+
+    at += 2
+  }
+
+  @steps.push(Step { signs, lead: @lead })
+  at
+}
+
+fn is_sign(word: Word) -> Bool { not word.is_punctuation() and not word.text.starts_with("/") }
 
 fn split_side(words: [Word]) -> (Side?, [Word]) {
   first = words.first() else return (none, words)

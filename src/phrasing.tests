@@ -33,3 +33,10 @@ test "/swap changes the lead until the next one, and isn't a step" {
   expect phrase("A /swap B C /swap D").steps.map(step => step.lead)
     == [:dominant, :non_dominant, :non_dominant, :dominant]
 }
+
+test "& joins signs into one step" {
+  expect phrase("A B&C & D E").steps.map(step => step.signs.size) == [1, 3, 1]
+  expect mistake(each("A &", "A & & B", "A & /swap B")) == "3: expected a sign after '&'"
+  expect mistake("& A") == "1: expected a sign but found '&'"
+  expect mistake("A /nd") == "3: expected a sign but found '/nd'"
+}

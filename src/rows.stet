@@ -12,15 +12,21 @@ pub data Sheet { label: Text, dominant: Side, times: List<Int>, rows: List<Row> 
 
 pub fn of(beats: [Beat], timeline: Timeline, dominant: Side) -> List<Row> {
   var rows = List<Row>()
-  rows.push(beat_row("gloss", timeline.times, i => {
-    if beats[i].sign is some(sign) { [written(sign.gloss)] } else { [] }
-  }))
-
+  rows.push(beat_row("gloss", timeline.times, i => beats[i].signs.map(sign => written(sign.gloss))))
   rows.push(beat_row("length", timeline.times, i => [
     Detail { value: "{beats[i].length}", origin: beats[i].length_origin },
   ]))
   rows.append(hand_rows(:right, hand_on(:right, timeline, dominant)))
   rows.append(hand_rows(:left, hand_on(:left, timeline, dominant)))
+
+  not_made = beat_row(
+    "not made",
+    timeline.times,
+    i => timeline.outcomes[i].conflicts.map(
+      conflict => written(beats[i].signs[conflict.sign].gloss)
+    ),
+  )
+  if not not_made.cells.is_empty() { rows.push(not_made) }
   rows
 }
 

@@ -45,5 +45,7 @@ pub fn Hands.of(self, role: Role) -> edit T {
 // A hand that the sign doesn't need has no posture.
 pub data Sign { gloss: Text, position: Position, postures: Hands<Posture?> }
 
-// A stretch of time in which nothing changes. A pause has no sign.
-pub data Beat { length: Length, length_origin: Origin, sign: Sign? }
+pub fn Sign.needs(self, hand: Role) -> Bool { @postures.of(hand) is not none }
+
+// A stretch of time in which nothing changes. Its signs are made at once, and a pause has none.
+pub data Beat { length: Length, length_origin: Origin, signs: List<Sign> }

@@ -45,6 +45,8 @@ pub fn words(line: Str, line_number: Int) -> List<Word> {
   found
 }
 
+pub fn Word.is_punctuation(self) -> Bool { @text.chars.any(is_punctuation) }
+
 pub fn Word.problem(self, take message: Text) -> Problem {
   Problem { position: @position, message }
 }

@@ -1,10 +1,12 @@
 // Lays an example's beats end to end, and makes a tier for each part of the body.
+import ./hands
+import ./hands { Outcome }
 import ./score { Beat, Hands, Posture }
 import ./tier
 import ./tier { Tier, is_rising }
 
-// Beat i lasts from `times[i]` to `times[i + 1]`.
-pub data Timeline { times: List<Int>, hands: Hands<Tier<Posture>> }
+// Beat i lasts from `times[i]` to `times[i + 1]`, and has `outcomes[i]`.
+pub data Timeline { times: List<Int>, outcomes: List<Outcome>, hands: Hands<Tier<Posture>> }
 
 // The example's end doesn't fit in an Int.
 pub data TooLong {}
@@ -13,12 +15,13 @@ pub fn expand(beats: [Beat]) -> Timeline {
   claim if succeeds { is_timed(beats, result.times) }
 
   times = boundaries(beats)
-  hands = Hands {
-    dominant: tier.of(times, beats.map(beat => beat.sign?.postures.dominant)),
-    non_dominant: tier.of(times, beats.map(beat => beat.sign?.postures.non_dominant)),
+  outcomes = beats.map(hands.perform)
+  tiers = Hands {
+    dominant: tier.of(times, outcomes.map(outcome => outcome.postures.dominant)),
+    non_dominant: tier.of(times, outcomes.map(outcome => outcome.postures.non_dominant)),
   }
 
-  Timeline { times, hands }
+  Timeline { times, outcomes, hands: tiers }
 }
 
 // The first beat starts at 0, and each lasts for its length and ends where the next one starts.

@@ -1,10 +1,11 @@
 // Takes a file of examples through every stage, from its words to the rows that are printed.
 import ./dictionary { Dictionary }
+import ./hands { Outcome }
 import ./notation
 import ./phrasing
 import ./rows
 import ./rows { Sheet }
-import ./score { Side }
+import ./score { Beat, Side }
 import ./source { Mistakes, Problem }
 import ./timeline
 
@@ -41,6 +42,7 @@ pub fn each_example<E>(
     }
 
     dominant = phrase.dominant else usual_side
+    for i, outcome in expanded.outcomes { problems.append(conflicts(beats[i], outcome, dominant)) }
     show(Sheet {
       label: phrase.label,
       dominant,
@@ -50,4 +52,13 @@ pub fn each_example<E>(
   }
 
   problems
+}
+
+fn conflicts(beat: Beat, outcome: Outcome, dominant: Side) -> List<Problem> {
+  outcome.conflicts.map(conflict => {
+    sign = beat.signs[conflict.sign]
+    other = outcome.postures.of(conflict.hand) else panic("a busy hand has a posture")
+    message = "{sign.gloss} needs the {conflict.hand.side(dominant)} hand, which is making {other.gloss.value}"
+    Problem { position: sign.position, message }
+  })
 }
