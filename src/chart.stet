@@ -4,13 +4,14 @@ import unicode
 import ./rows { Cell, Row, Sheet }
 import ./score { Detail }
 
-pub const legend = "Written: x   Inherited: (x) from the dictionary, (~x) mirrored\n"
+pub const legend = "Written: x   Inherited: (x) from the dictionary, (~x) mirrored, (=x) held\n"
 
 fn marked(detail: Detail) -> Text {
   match detail.origin {
     :written => detail.value
     :dictionary => "({detail.value})"
     :mirrored => "(~{detail.value})"
+    :held => "(={detail.value})"
   }
 }
 

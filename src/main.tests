@@ -147,3 +147,48 @@ test "a reader that goes away ends the tool with 141" with scenarios {
     expect process.wait_for_exit(1m) == 141
   })
 }
+
+test "a held hand keeps its shape and place until it's released" with scenarios {
+  with_tool(() => {
+    output = run_csv(`HOUSE@a {nd BIRD _/100 ME} ME`)
+    expect output.exit_code == 0
+    expect tier(output, "left shape") == "0,500,B,mirrored 500,1100,B,held"
+    expect tier(output, "left place") == "0,500,a,mirrored 500,1100,a,held"
+    expect tier(output, "left move") == "0,500,away,mirrored"
+  })
+}
+
+test "a sign that needs a held hand is reported, and the hand doesn't change" with scenarios {
+  with_tool(() => {
+    output = run_csv(`TREE/nd {nd HOUSE HOUSE/1h} HOUSE`)
+    expect output.exit_code == 1
+    expect output.stderr == "<stdin>:1:13: HOUSE needs the left hand, which is still holding TREE\n"
+    expect tier(output, "left shape") == "0,400,5,dictionary 400,1400,5,held 1400,1900,B,mirrored"
+    expect tier(output, "right shape") == "900,1400,B,dictionary 1400,1900,B,dictionary"
+  })
+}
+
+test "a hold stays on its hand when dominance is swapped" with scenarios {
+  with_tool(() => {
+    output = run_csv(`TREE {d /swap BIRD}`)
+    expect tier(output, "right sign") == "0,400,TREE,written 400,700,TREE,held"
+    expect tier(output, "left sign") == "400,700,BIRD,written"
+  })
+}
+
+test "holds on the two hands can end in either order" with scenarios {
+  with_tool(() => {
+    output = run_csv(`READ {nd {d _}} {d ME/nd}`)
+    expect tier(output, "right shape") == "0,400,1,dictionary 400,1000,1,held"
+    expect tier(output, "left shape") == "0,400,B,dictionary 400,800,B,held 800,1000,1,dictionary"
+  })
+}
+
+test "holding a hand that's at rest is reported once" with scenarios {
+  with_tool(() => {
+    expect run_csv(`TREE/nd ME {nd ME ME/nd}`).stderr.lines() == [
+      "<stdin>:1:12: the left hand is at rest here, so it has no shape to hold",
+      "<stdin>:1:19: ME needs the left hand, which is held at rest",
+    ]
+  })
+}

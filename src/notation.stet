@@ -19,14 +19,25 @@ pub fn resolve(steps: [Step], lexicon: Dictionary) -> List<Beat> fails Mistakes 
 }
 
 fn beat(step: Step, lexicon: Dictionary) -> Beat {
-  if step.signs.first_where(is_pause) is some(word) {
-    if step.signs.size > 1 { fail word.problem("a pause can't be joined to anything") }
-    return pause(word, lexicon)
+  pause = step.signs.first_where(is_pause)
+  if pause is some(word) and step.signs.size > 1 {
+    fail word.problem("a pause can't be joined to anything")
   }
 
-  requests = step.signs.map(word => signs.parse(word, step.lead, lexicon))
-  (length, length_origin) = shared_length(requests)
-  Beat { length, length_origin, signs: requests.map(request => request.sign(lexicon)) }
+  requests =
+    step.signs.filter(word => not is_pause(word)).map(word => signs.parse(word, step.lead, lexicon))
+  (length, length_origin) = if pause is some(word) {
+    pause_length(word, lexicon)
+  } else {
+    shared_length(requests)
+  }
+
+  Beat {
+    length,
+    length_origin,
+    signs: requests.map(request => request.sign(lexicon)),
+    holds: step.holds,
+  }
 }
 
 // Signs that are made at once start and end together. A written length is for all of them, and
@@ -50,12 +61,10 @@ fn shared_length(requests: [Request]) -> (Length, Origin) {
 fn is_pause(word: Word) -> Bool { word.text.cut('/').0 == dictionary.pause }
 
 // Reads _ or _/300.
-fn pause(word: Word, lexicon: Dictionary) -> Beat {
-  if word.cut('/').1 is some(written) {
-    return Beat { length: dictionary.parse_length(written), length_origin: :written, signs: [] }
-  }
+fn pause_length(word: Word, lexicon: Dictionary) -> (Length, Origin) {
+  if word.cut('/').1 is some(given) { return (dictionary.parse_length(given), :written) }
 
   length = lexicon.defaults.length
     else fail word.problem("this pause needs a length, as in _/300, since there's no default")
-  Beat { length, length_origin: :dictionary, signs: [] }
+  (length, :dictionary)
 }

@@ -1,10 +1,11 @@
 // The structure of the notation: where each example begins, and which words make up each of its
 // steps. Nothing here looks at the dictionary.
-import ./score { Role, Side }
-import ./source { Problem, Word }
+import ./score
+import ./score { Hands, Role, Side }
+import ./source { Position, Problem, Word }
 
 // What is written for one stretch of time. `lead` is the hand that's dominant by now.
-pub data Step { signs: List<Word>, lead: Role }
+pub data Step { signs: List<Word>, lead: Role, holds: Hands<Position?> }
 
 // `dominant` is none unless the example says which hand it is.
 pub data Phrase { label: Text, dominant: Side?, steps: List<Step> }
@@ -33,11 +34,18 @@ pub fn parse(words: [Word]) -> Phrase fails Problem {
   var reader = Reader {}, at = 0
   while at < body.size { at += reader.read(body[at..]) }
 
+  if reader.holds.first() is some((_, span)) {
+    fail span.bracket.problem("this '\{' is never closed")
+  }
+
   if reader.steps.is_empty() { fail words[0].problem("this example has no signs") }
   Phrase { label, dominant, steps: reader.steps }
 }
 
-type Reader { steps: List<Step> = [], lead: Role = :dominant }
+// A pair of brackets that's still open. `first_step` is the index of the first step that it covers.
+data Span { bracket: Word, name: Word, first_step: Int }
+
+type Reader { steps: List<Step> = [], lead: Role = :dominant, holds: List<(Role, Span)> = [] }
 
 // Reads one step or one mark from the start of `words`, and returns how many words that took.
 fn Reader.read(edit self, words: [Word]) -> Int {
@@ -48,10 +56,50 @@ fn Reader.read(edit self, words: [Word]) -> Int {
     "/swap" => @lead = @lead.other()
     "/left" | "/right" =>
       fail word.problem("{word.text} only goes at the start; later on, write /swap")
+    "\{" => {
+      @hold(@open(words))
+      return 2
+    }
+    "}" => @close(word, @holds.pop().map(((_, span)) => span))
     else => return @read_step(words)
   }
 
   1
+}
+
+// Reads an opening bracket, and the name after it.
+fn Reader.open(self, words: [Word]) -> Span {
+  require not words.is_empty()
+
+  bracket = words[0]
+  if words.get(1) is some(name) and not name.is_punctuation() {
+    return Span { bracket, name, first_step: @steps.size }
+  }
+
+  fail bracket.problem("expected a name after '{bracket.text}'")
+}
+
+fn Reader.close(self, bracket: Word, latest: Span?) {
+  span = latest else fail bracket.problem("this '{bracket.text}' has nothing to close")
+  if span.first_step == @steps.size {
+    fail span.bracket.problem("these brackets have no sign or pause after '{span.name.text}'")
+  }
+}
+
+// A hold stays with the hand that it began on, even across a /swap.
+fn Reader.hold(edit self, take span: Span) {
+  hand = match span.name.text {
+    "d" => @lead
+    "nd" => @lead.other()
+    else =>
+      fail span.name.problem("expected the hand to hold, d or nd, but found '{span.name.text}'")
+  }
+
+  if @holds.any(((held, _)) => held == hand) {
+    fail span.bracket.problem("this hand is already held")
+  }
+
+  @holds.push((hand, span))
 }
 
 // Reads a sign, or several that are joined by &.
@@ -74,7 +122,9 @@ fn Reader.read_step(edit self, words: [Word]) -> Int {
     at += 2
   }
 
-  @steps.push(Step { signs, lead: @lead })
+  var holds = score.neither_hand<Position>()
+  for (hand, span) in @holds { holds.of(hand) = span.bracket.position }
+  @steps.push(Step { signs, lead: @lead, holds })
   at
 }
 

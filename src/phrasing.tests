@@ -40,3 +40,13 @@ test "& joins signs into one step" {
   expect mistake("& A") == "1: expected a sign but found '&'"
   expect mistake("A /nd") == "3: expected a sign but found '/nd'"
 }
+
+test "a hold names a free hand, covers something and is released" {
+  expect mistake(`A {nd B`) == `3: this '{' is never closed`
+  expect mistake(`A }`) == `3: this '}' has nothing to close`
+  expect mistake(`A {nd}`) == "3: these brackets have no sign or pause after 'nd'"
+  expect mistake(each(`A {`, `A {}`)) == `3: expected a name after '{'`
+  expect mistake(`A {B C}`) == "4: expected the hand to hold, d or nd, but found 'B'"
+  expect mistake(each(`A {nd /swap {d B}}`, `A {nd B C D {nd E}}`))
+    == "13: this hand is already held"
+}

@@ -4,7 +4,7 @@ import ./dictionary { Length }
 import ./source { Position }
 
 // Where a detail came from. All but `written` are inherited.
-pub type Origin = written | dictionary | mirrored
+pub type Origin = written | dictionary | mirrored | held
 
 pub data Detail { value: Text, origin: Origin }
 
@@ -42,10 +42,19 @@ pub fn Hands.of(self, role: Role) -> edit T {
   }
 }
 
+pub fn neither_hand<T>() -> Hands<T?> { Hands { dominant: none, non_dominant: none } }
+
 // A hand that the sign doesn't need has no posture.
 pub data Sign { gloss: Text, position: Position, postures: Hands<Posture?> }
 
 pub fn Sign.needs(self, hand: Role) -> Bool { @postures.of(hand) is not none }
 
 // A stretch of time in which nothing changes. Its signs are made at once, and a pause has none.
-pub data Beat { length: Length, length_origin: Origin, signs: List<Sign> }
+pub data Beat {
+  length: Length,
+  length_origin: Origin,
+  signs: List<Sign>,
+  holds: Hands<Position?>,  // where the hold on each hand was written, if there's one
+}
+
+pub fn Beat.is_held(self, hand: Role) -> Bool { @holds.of(hand) is not none }

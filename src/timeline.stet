@@ -1,7 +1,8 @@
 // Lays an example's beats end to end, and makes a tier for each part of the body.
 import ./hands
 import ./hands { Outcome }
-import ./score { Beat, Hands, Posture }
+import ./score
+import ./score { Beat, Hands, Posture, Role }
 import ./tier
 import ./tier { Tier, is_rising }
 
@@ -15,7 +16,7 @@ pub fn expand(beats: [Beat]) -> Timeline {
   claim if succeeds { is_timed(beats, result.times) }
 
   times = boundaries(beats)
-  outcomes = beats.map(hands.perform)
+  outcomes = perform_all(beats)
   tiers = Hands {
     dominant: tier.of(times, outcomes.map(outcome => outcome.postures.dominant)),
     non_dominant: tier.of(times, outcomes.map(outcome => outcome.postures.non_dominant)),
@@ -45,4 +46,13 @@ fn boundaries(beats: [Beat]) -> List<Int> {
   }
 
   times
+}
+
+fn perform_all(beats: [Beat]) -> List<Outcome> {
+  var outcomes = List<Outcome>()
+  for beat in beats {
+    outcomes.push(hands.perform(beat, outcomes.last()?.postures else score.neither_hand()))
+  }
+
+  outcomes
 }

@@ -1,11 +1,11 @@
 // Takes a file of examples through every stage, from its words to the rows that are printed.
 import ./dictionary { Dictionary }
-import ./hands { Outcome }
+import ./hands { Conflict, Outcome }
 import ./notation
 import ./phrasing
 import ./rows
 import ./rows { Sheet }
-import ./score { Beat, Side }
+import ./score { Beat, Role, Side }
 import ./source { Mistakes, Problem }
 import ./timeline
 
@@ -42,7 +42,7 @@ pub fn each_example<E>(
     }
 
     dominant = phrase.dominant else usual_side
-    for i, outcome in expanded.outcomes { problems.append(conflicts(beats[i], outcome, dominant)) }
+    problems.append(hand_problems(beats, expanded.outcomes, dominant))
     show(Sheet {
       label: phrase.label,
       dominant,
@@ -54,11 +54,34 @@ pub fn each_example<E>(
   problems
 }
 
-fn conflicts(beat: Beat, outcome: Outcome, dominant: Side) -> List<Problem> {
-  outcome.conflicts.map(conflict => {
-    sign = beat.signs[conflict.sign]
-    other = outcome.postures.of(conflict.hand) else panic("a busy hand has a posture")
-    message = "{sign.gloss} needs the {conflict.hand.side(dominant)} hand, which is making {other.gloss.value}"
-    Problem { position: sign.position, message }
-  })
+fn hand_problems(beats: [Beat], outcomes: [Outcome], dominant: Side) -> List<Problem> {
+  var problems = List<Problem>()
+  for i, beat in beats {
+    for hand in Role.all {
+      position = beat.holds.of(hand) else continue
+      is_new = i == 0 or beats[i - 1].holds.of(hand) != position
+      if is_new and outcomes[i].postures.of(hand) is none {
+        message = "the {hand.side(dominant)} hand is at rest here, so it has no shape to hold"
+        problems.push(Problem { position, message })
+      }
+    }
+
+    for conflict in outcomes[i].conflicts {
+      problems.push(explain(conflict, beat, outcomes[i], dominant))
+    }
+  }
+
+  problems.sorted_by(problem => (problem.position.line, problem.position.column))
+}
+
+fn explain(conflict: Conflict, beat: Beat, outcome: Outcome, dominant: Side) -> Problem {
+  sign = beat.signs[conflict.sign]
+  obstacle = match outcome.postures.of(conflict.hand) {
+    some(other) if beat.is_held(conflict.hand) => "still holding {other.gloss.value}"
+    some(other) => "making {other.gloss.value}"
+    none => "held at rest"
+  }
+
+  message = "{sign.gloss} needs the {conflict.hand.side(dominant)} hand, which is {obstacle}"
+  Problem { position: sign.position, message }
 }
