@@ -7,6 +7,7 @@ pub table Kind | keyword: Str {
   shape        | "shapes"
   place        | "places"
   move         | "moves"
+  face         | "faces"
 }
 
 // What an example has in place of a gloss, for a pause.
@@ -25,7 +26,7 @@ pub type OtherHand = unused | mirror | base(Base)
 // does.
 pub data Base { shape: Text, place: Text?, move: Text? }
 
-pub data Entry { form: Form, other_hand: OtherHand, length: Length }
+pub data Entry { form: Form, other_hand: OtherHand, face: Text?, length: Length }
 
 pub type Dictionary {
   // Each name has its mirror image, which is itself unless it was listed in a pair.
@@ -35,7 +36,7 @@ pub type Dictionary {
   pub readonly defaults: Defaults = Defaults {},
 }
 
-pub data Defaults { length: Length? = none }
+pub data Defaults { length: Length? = none, face: Text? = none, gaze: Text? = none }
 
 // The lines of a file may come in any order. They're read in this one, since each stage uses what
 // the earlier ones gave.
@@ -99,8 +100,12 @@ fn Dictionary.add_name(edit self, kind: Kind, word: Word, mirror_image: Str) {
 
 fn Dictionary.set_defaults(edit self, keyword: Word, settings: [Word]) {
   if @defaults != Defaults {} { fail keyword.problem("there's already a default line") }
-  options = source.options(settings, ["ms="])
-  @defaults = Defaults { length: options.get("ms=").map(word => parse_length(word)) }
+  options = source.options(settings, ["ms=", "face=", "gaze="])
+  @defaults = Defaults {
+    length: options.get("ms=").map(word => parse_length(word)),
+    face: @option(:face, options.get("face=")),
+    gaze: @option(:place, options.get("gaze=")),
+  }
 }
 
 fn Dictionary.add_sign(edit self, keyword: Word, rest: [Word]) {
@@ -113,7 +118,8 @@ fn Dictionary.add_sign(edit self, keyword: Word, rest: [Word]) {
   if @entries.has(gloss) { fail word.problem("{gloss} is already in the dictionary") }
 
   options = source.options(rest[1..], [
-    "shape=", "place=", "move=", "ms=", "mirror", "base-shape=", "base-place=", "base-move=",
+    "shape=", "place=", "move=", "face=", "ms=", "mirror", "base-shape=", "base-place=",
+    "base-move=",
   ])
   form = Form {
     shape: @option(:shape, options.get("shape=")) else fail word.problem("{gloss} needs shape="),
@@ -126,7 +132,12 @@ fn Dictionary.add_sign(edit self, keyword: Word, rest: [Word]) {
     else fail word.problem("{gloss} needs ms=, since there's no default")
 
   @glosses_by_loose_spelling[loose_spelling(gloss)] = gloss
-  @entries[gloss] = Entry { form, other_hand: @other_hand(options), length }
+  @entries[gloss] = Entry {
+    form,
+    other_hand: @other_hand(options),
+    face: @option(:face, options.get("face=")),
+    length,
+  }
 }
 
 fn Dictionary.other_hand(self, options: Map<Text, Word>) -> OtherHand {

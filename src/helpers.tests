@@ -6,7 +6,9 @@ pub const dictionary_text = """
   shapes 1 5 B G
   places chest front a b ipsi/contra
   moves tap flap toward/away
-  default ms=400
+  faces neutral question negation sad
+  default ms=400 face=neutral gaze=front
+  sign SAD shape=5 place=chest face=sad
   sign ME shape=1 place=chest move=tap ms=200
   sign TREE shape=5 place=front
   sign BIRD shape=G place=front move=flap ms=300

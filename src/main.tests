@@ -28,6 +28,8 @@ test "the usual output is a chart" with scenarios {
       left shape            |(~B)     |
       left place            |(~front) |
       left move             |(~away)  |
+      face         |(neutral) --------|
+      gaze         |(front) ----------|
       """
     expect run_command("dict", input: "ME HOUSE")
       == CommandResult { stdout: "{chart.legend}\n{expected}\n\n" }
@@ -44,6 +46,8 @@ test "CSV has a line for each detail" with scenarios {
       "1,a",right,right sign,0,400,TREE,written
       "1,a",right,right shape,0,400,5,dictionary
       "1,a",right,right place,0,400,front,dictionary
+      "1,a",right,face,0,400,neutral,dictionary
+      "1,a",right,gaze,0,400,front,dictionary
 
       """
     expect run_csv("(1,a) TREE") == CommandResult { stdout: expected }
@@ -190,5 +194,29 @@ test "holding a hand that's at rest is reported once" with scenarios {
       "<stdin>:1:12: the left hand is at rest here, so it has no shape to hold",
       "<stdin>:1:19: ME needs the left hand, which is held at rest",
     ]
+  })
+}
+
+test "an expression spans several signs as one interval" with scenarios {
+  with_tool(() => {
+    expect tier(run_csv("ME ME [question ME _ ME] [question ME]"), "face")
+      == "0,400,neutral,dictionary 400,1200,question,written 1200,1400,question,written"
+  })
+}
+
+test "expressions are layered, with each other and with a sign's own" with scenarios {
+  with_tool(() => {
+    expect tier(run_csv("[question [negation ME] SAD]"), "face")
+      == "0,200,question,written 0,200,negation,written 200,600,question,written 200,600,sad,dictionary"
+    expect tier(run_csv("SAD [sad SAD]"), "face") == "0,400,sad,dictionary 400,800,sad,written"
+  })
+}
+
+test "the gaze has spans of its own, which may cross the face's" with scenarios {
+  with_tool(() => {
+    output = run_csv("[question ME <a ME] ME> ME")
+    expect tier(output, "face") == "0,400,question,written 400,800,neutral,dictionary"
+    expect tier(output, "gaze")
+      == "0,200,front,dictionary 200,600,a,written 600,800,front,dictionary"
   })
 }

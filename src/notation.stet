@@ -2,19 +2,20 @@
 import ./dictionary
 import ./dictionary { Dictionary, Length }
 import ./phrasing { Step }
-import ./score { Beat, Origin }
+import ./score { Beat, Cue, Origin, from_dictionary, written }
 import ./signs
 import ./signs { Request }
 import ./source { Mistakes, Problem, Word }
 
-// Reports the first mistake in each step.
+// Reports the first mistake in each step. One in a span's name is reported once, however many steps
+// the span covers.
 pub fn resolve(steps: [Step], lexicon: Dictionary) -> List<Beat> fails Mistakes {
-  var beats = List<Beat>(), problems = List<Problem>()
+  var beats = List<Beat>(), problems = Set<Problem>()
   for step in steps {
-    beats.push(beat(step, lexicon)) catch problem { problems.push(problem) }
+    beats.push(beat(step, lexicon)) catch problem { problems.add(problem) }
   }
 
-  if not problems.is_empty() { fail Mistakes { problems } }
+  if not problems.is_empty() { fail Mistakes { problems: problems.keys() } }
   beats
 }
 
@@ -37,6 +38,8 @@ fn beat(step: Step, lexicon: Dictionary) -> Beat {
     length_origin,
     signs: requests.map(request => request.sign(lexicon)),
     holds: step.holds,
+    faces: faces(step, requests, lexicon),
+    gaze: gaze(step, lexicon),
   }
 }
 
@@ -68,3 +71,28 @@ fn pause_length(word: Word, lexicon: Dictionary) -> (Length, Origin) {
     else fail word.problem("this pause needs a length, as in _/300, since there's no default")
   (length, :dictionary)
 }
+
+// The expressions that are written around the step, and then those that belong to its signs. The
+// default is only for a step that has neither.
+fn faces(step: Step, requests: [Request], lexicon: Dictionary) -> List<Cue> {
+  var cues = step.faces.map(word => Cue {
+    detail: written(lexicon.listed(:face, word)),
+    position: word.position,
+  })
+
+  for request in requests {
+    face = request.entry.face else continue
+    if cues.any(cue => cue.detail.value == face) { continue }
+    cues.push(Cue { detail: from_dictionary(face), position: request.gloss.position })
+  }
+
+  if cues.is_empty() and lexicon.defaults.face is some(face) { cues.push(default_cue(face)) }
+  cues
+}
+
+fn gaze(step: Step, lexicon: Dictionary) -> Cue? {
+  word = step.gaze else return lexicon.defaults.gaze.map(default_cue)
+  Cue { detail: written(lexicon.listed(:place, word)), position: word.position }
+}
+
+fn default_cue(value: Str) -> Cue { Cue { detail: from_dictionary(value), position: none } }

@@ -36,3 +36,14 @@ test "every unknown gloss is reported" {
   expect mistakes("CAT ME me")
     == "1:1 CAT isn't in the dictionary\n1:8 me isn't in the dictionary (did you mean ME?)"
 }
+
+test "a span's unknown name is reported once" {
+  expect mistakes("[angry ME ME] <moon ME ME>")
+    == "1:2 'angry' isn't among the dictionary's faces\n1:16 'moon' isn't among the dictionary's places"
+}
+
+test "with no defaults, the face and the gaze are left blank" {
+  lexicon = dictionary.parse("shapes B\nplaces a\nsign X shape=B place=a ms=1")
+  only = resolve(phrasing.parse(source.words("X", 1)).steps, lexicon)[0]
+  expect only.faces.is_empty() and only.gaze is none
+}

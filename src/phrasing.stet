@@ -5,7 +5,13 @@ import ./score { Hands, Role, Side }
 import ./source { Position, Problem, Word }
 
 // What is written for one stretch of time. `lead` is the hand that's dominant by now.
-pub data Step { signs: List<Word>, lead: Role, holds: Hands<Position?> }
+pub data Step {
+  signs: List<Word>,
+  lead: Role,
+  holds: Hands<Position?>,
+  faces: List<Word>,
+  gaze: Word?,
+}
 
 // `dominant` is none unless the example says which hand it is.
 pub data Phrase { label: Text, dominant: Side?, steps: List<Step> }
@@ -34,8 +40,10 @@ pub fn parse(words: [Word]) -> Phrase fails Problem {
   var reader = Reader {}, at = 0
   while at < body.size { at += reader.read(body[at..]) }
 
-  if reader.holds.first() is some((_, span)) {
-    fail span.bracket.problem("this '\{' is never closed")
+  unclosed =
+    reader.holds.first().map(((_, span)) => span) else reader.faces.first() else reader.gaze
+  if unclosed is some(span) {
+    fail span.bracket.problem("this '{span.bracket.text}' is never closed")
   }
 
   if reader.steps.is_empty() { fail words[0].problem("this example has no signs") }
@@ -45,7 +53,14 @@ pub fn parse(words: [Word]) -> Phrase fails Problem {
 // A pair of brackets that's still open. `first_step` is the index of the first step that it covers.
 data Span { bracket: Word, name: Word, first_step: Int }
 
-type Reader { steps: List<Step> = [], lead: Role = :dominant, holds: List<(Role, Span)> = [] }
+// Each kind of bracket is matched by itself, so spans of different kinds may overlap freely.
+type Reader {
+  steps: List<Step> = [],
+  lead: Role = :dominant,
+  holds: List<(Role, Span)> = [],
+  faces: List<Span> = [],
+  gaze: Span? = none,
+}
 
 // Reads one step or one mark from the start of `words`, and returns how many words that took.
 fn Reader.read(edit self, words: [Word]) -> Int {
@@ -56,19 +71,20 @@ fn Reader.read(edit self, words: [Word]) -> Int {
     "/swap" => @lead = @lead.other()
     "/left" | "/right" =>
       fail word.problem("{word.text} only goes at the start; later on, write /swap")
-    "\{" => {
-      @hold(@open(words))
-      return 2
-    }
+    "\{" => @open_hold(@span(words))
+    "[" => @open_face(@span(words))
+    "<" => @open_gaze(@span(words))
     "}" => @close(word, @holds.pop().map(((_, span)) => span))
+    "]" => @close(word, @faces.pop())
+    ">" => @close(word, @gaze.take())
     else => return @read_step(words)
   }
 
-  1
+  if word.text is "\{" | "[" | "<" { 2 } else { 1 }
 }
 
 // Reads an opening bracket, and the name after it.
-fn Reader.open(self, words: [Word]) -> Span {
+fn Reader.span(self, words: [Word]) -> Span {
   require not words.is_empty()
 
   bracket = words[0]
@@ -87,7 +103,7 @@ fn Reader.close(self, bracket: Word, latest: Span?) {
 }
 
 // A hold stays with the hand that it began on, even across a /swap.
-fn Reader.hold(edit self, take span: Span) {
+fn Reader.open_hold(edit self, take span: Span) {
   hand = match span.name.text {
     "d" => @lead
     "nd" => @lead.other()
@@ -100,6 +116,22 @@ fn Reader.hold(edit self, take span: Span) {
   }
 
   @holds.push((hand, span))
+}
+
+fn Reader.open_face(edit self, take span: Span) {
+  if @faces.any(open => open.name.text == span.name.text) {
+    fail span.bracket.problem("the face already has '{span.name.text}' here")
+  }
+
+  @faces.push(span)
+}
+
+fn Reader.open_gaze(edit self, take span: Span) {
+  if @gaze is some(open) {
+    fail span.bracket.problem("the gaze is still on '{open.name.text}'; end that with '>' first")
+  }
+
+  @gaze = span
 }
 
 // Reads a sign, or several that are joined by &.
@@ -124,7 +156,14 @@ fn Reader.read_step(edit self, words: [Word]) -> Int {
 
   var holds = score.neither_hand<Position>()
   for (hand, span) in @holds { holds.of(hand) = span.bracket.position }
-  @steps.push(Step { signs, lead: @lead, holds })
+  @steps.push(Step {
+    signs,
+    lead: @lead,
+    holds,
+    faces: @faces.map(span => span.name),
+    gaze: @gaze?.name,
+  })
+
   at
 }
 

@@ -50,3 +50,11 @@ test "a hold names a free hand, covers something and is released" {
   expect mistake(each(`A {nd /swap {d B}}`, `A {nd B C D {nd E}}`))
     == "13: this hand is already held"
 }
+
+test "the face's and the gaze's brackets are matched" {
+  expect mistake("[q A") == "1: this '[' is never closed"
+  expect mistake("A <a B") == "3: this '<' is never closed"
+  expect mistake("[q A>") == "5: this '>' has nothing to close"
+  expect mistake("[q [q A]]") == "4: the face already has 'q' here"
+  expect mistake("<a <b A>>") == "4: the gaze is still on 'a'; end that with '>' first"
+}

@@ -18,6 +18,8 @@ pub fn of(beats: [Beat], timeline: Timeline, dominant: Side) -> List<Row> {
   ]))
   rows.append(hand_rows(:right, hand_on(:right, timeline, dominant)))
   rows.append(hand_rows(:left, hand_on(:left, timeline, dominant)))
+  rows.push(tier_row("face", timeline.face, cues => cues.map(cue => cue.detail)))
+  rows.push(tier_row("gaze", timeline.gaze, cue => [cue.detail]))
 
   not_made = beat_row(
     "not made",
@@ -69,19 +71,20 @@ fn beat_row(name: Str, times: [Int], details: fn(Int) -> List<Detail>) -> Row {
 
 fn hand_rows(side: Side, hand: Tier<Posture>) -> List<Row> {
   [
-    Row { name: "{side} sign", cells: cells_of(hand, posture => posture.gloss) },
-    Row { name: "{side} shape", cells: cells_of(hand, posture => posture.shape) },
-    Row { name: "{side} place", cells: cells_of(hand, posture => posture.place) },
-    Row { name: "{side} move", cells: cells_of(hand, posture => posture.move) },
+    tier_row("{side} sign", hand, posture => [posture.gloss]),
+    tier_row("{side} shape", hand, posture => [posture.shape]),
+    tier_row("{side} place", hand, posture => [posture.place]),
+    tier_row("{side} move", hand, posture => if posture.move is some(move) { [move] } else { [] }),
   ]
 }
 
-fn cells_of<T: Equal + Copy>(tier: Tier<T>, detail: fn(T) -> Detail?) -> List<Cell> {
-  var cells = List<Cell>()
-  for interval in tier.intervals {
-    found = detail(interval.value) else continue
-    cells.push(Interval { start: interval.start, end: interval.end, value: [found] })
-  }
+// A row with a cell for each interval that has details.
+fn tier_row<T: Equal + Copy>(name: Str, tier: Tier<T>, details: fn(T) -> List<Detail>) -> Row {
+  cells = tier.intervals.map(interval => Cell {
+    start: interval.start,
+    end: interval.end,
+    value: details(interval.value),
+  })
 
-  cells
+  Row { name, cells: cells.filter(cell => not cell.value.is_empty()) }
 }

@@ -49,12 +49,18 @@ pub data Sign { gloss: Text, position: Position, postures: Hands<Posture?> }
 
 pub fn Sign.needs(self, hand: Role) -> Bool { @postures.of(hand) is not none }
 
+// An expression, or a target of the gaze. `position` is that of the span or the sign that called
+// for it, so two spans in a row stay two intervals. A default has none.
+pub data Cue { detail: Detail, position: Position? }
+
 // A stretch of time in which nothing changes. Its signs are made at once, and a pause has none.
 pub data Beat {
   length: Length,
   length_origin: Origin,
   signs: List<Sign>,
   holds: Hands<Position?>,  // where the hold on each hand was written, if there's one
+  faces: List<Cue>,
+  gaze: Cue?,
 }
 
 pub fn Beat.is_held(self, hand: Role) -> Bool { @holds.of(hand) is not none }

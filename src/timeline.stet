@@ -2,12 +2,18 @@
 import ./hands
 import ./hands { Outcome }
 import ./score
-import ./score { Beat, Hands, Posture, Role }
+import ./score { Beat, Cue, Hands, Posture, Role }
 import ./tier
 import ./tier { Tier, is_rising }
 
 // Beat i lasts from `times[i]` to `times[i + 1]`, and has `outcomes[i]`.
-pub data Timeline { times: List<Int>, outcomes: List<Outcome>, hands: Hands<Tier<Posture>> }
+pub data Timeline {
+  times: List<Int>,
+  outcomes: List<Outcome>,
+  hands: Hands<Tier<Posture>>,
+  face: Tier<List<Cue>>,
+  gaze: Tier<Cue>,
+}
 
 // The example's end doesn't fit in an Int.
 pub data TooLong {}
@@ -22,7 +28,10 @@ pub fn expand(beats: [Beat]) -> Timeline {
     non_dominant: tier.of(times, outcomes.map(outcome => outcome.postures.non_dominant)),
   }
 
-  Timeline { times, outcomes, hands: tiers }
+  face =
+    tier.of(times, beats.map(beat => if beat.faces.is_empty() { none } else { some(beat.faces) }))
+  gaze = tier.of(times, beats.map(beat => beat.gaze))
+  Timeline { times, outcomes, hands: tiers, face, gaze }
 }
 
 // The first beat starts at 0, and each lasts for its length and ends where the next one starts.
