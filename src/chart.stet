@@ -7,11 +7,12 @@ import ./score { Detail }
 pub const legend = "Written: x   Inherited: (x) from the dictionary, (~x) mirrored, (=x) held\n"
 
 fn marked(detail: Detail) -> Text {
+  text = detail.alias.map(name => "{name}={detail.value}") else detail.value
   match detail.origin {
-    :written => detail.value
-    :dictionary => "({detail.value})"
-    :mirrored => "(~{detail.value})"
-    :held => "(={detail.value})"
+    :written => text
+    :dictionary => "({text})"
+    :mirrored => "(~{text})"
+    :held => "(={text})"
   }
 }
 

@@ -168,10 +168,12 @@ pub fn parse_length(word: Word) -> Length {
   )
 }
 
+pub fn Dictionary.has(self, kind: Kind, name: Str) -> Bool { @names.has((kind, copy name)) }
+
 // Fails unless the dictionary lists the word as a name of that kind.
 pub fn Dictionary.listed(self, kind: Kind, word: Word) -> Text {
   name = word.name()
-  if not @names.has((kind, name)) {
+  if not @has(kind, name) {
     fail word.problem("'{name}' isn't among the dictionary's {kind.keyword}")
   }
 

@@ -2,7 +2,7 @@
 import csv
 import ./rows { Sheet }
 
-pub const header = "example,dominant,tier,start_ms,end_ms,value,origin\n"
+pub const header = "example,dominant,tier,start_ms,end_ms,value,origin,named\n"
 
 pub fn lines(sheet: Sheet) -> Text {
   var writer = csv.Writer.for_programs(',', line_ending: :lf)
@@ -17,6 +17,7 @@ pub fn lines(sheet: Sheet) -> Text {
           "{cell.end}",
           detail.value,
           detail.origin.name,
+          detail.alias else "",
         ])
       }
     }

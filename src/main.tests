@@ -8,9 +8,12 @@ fn with_tool(scene: fn()) {
 
 fn run_csv(examples: Str) -> CommandResult { run_command("dict --format csv", input: examples) }
 
-// The start, end, value and origin of each detail in one tier of the output.
+// The start, end, value, origin and any name of each detail in one tier of the output.
 fn tier(output: CommandResult, name: Str) -> Text {
-  output.stdout.lines().filter_map(line => line.cut_text(",{name},").1).join(" ")
+  output.stdout.lines()
+    .filter_map(line => line.cut_text(",{name},").1)
+    .map(rest => rest.trim_suffix(","))
+    .join(" ")
 }
 
 test "the usual output is a chart" with scenarios {
@@ -40,14 +43,14 @@ test "the usual output is a chart" with scenarios {
 test "CSV has a line for each detail" with scenarios {
   with_tool(() => {
     expected = """
-      example,dominant,tier,start_ms,end_ms,value,origin
-      "1,a",right,gloss,0,400,TREE,written
-      "1,a",right,length,0,400,400,dictionary
-      "1,a",right,right sign,0,400,TREE,written
-      "1,a",right,right shape,0,400,5,dictionary
-      "1,a",right,right place,0,400,front,dictionary
-      "1,a",right,face,0,400,neutral,dictionary
-      "1,a",right,gaze,0,400,front,dictionary
+      example,dominant,tier,start_ms,end_ms,value,origin,named
+      "1,a",right,gloss,0,400,TREE,written,
+      "1,a",right,length,0,400,400,dictionary,
+      "1,a",right,right sign,0,400,TREE,written,
+      "1,a",right,right shape,0,400,5,dictionary,
+      "1,a",right,right place,0,400,front,dictionary,
+      "1,a",right,face,0,400,neutral,dictionary,
+      "1,a",right,gaze,0,400,front,dictionary,
 
       """
     expect run_csv("(1,a) TREE") == CommandResult { stdout: expected }
@@ -218,5 +221,17 @@ test "the gaze has spans of its own, which may cross the face's" with scenarios 
     expect tier(output, "face") == "0,400,question,written 400,800,neutral,dictionary"
     expect tier(output, "gaze")
       == "0,200,front,dictionary 200,600,a,written 600,800,front,dictionary"
+  })
+}
+
+test "a named location serves the signs and the gaze after it, in its own example" with scenarios {
+  with_tool(() => {
+    example = "READ@school=a ME <school ME@school>"
+    output = run_csv(example)
+    expect tier(output, "right place")
+      == "0,400,a,written,school 400,600,chest,dictionary 600,800,a,written,school"
+    expect tier(output, "gaze") == "0,600,front,dictionary 600,800,a,written,school"
+    expect run_command("dict", input: example).stdout.contains("left place   |school=a |")
+    expect run_csv("{example}\nME@school").stderr.starts_with("<stdin>:2:4: 'school' isn't")
   })
 }

@@ -1,6 +1,7 @@
 // Gives each word of an example its meaning, and fills in from the dictionary what was left out.
 import ./dictionary
 import ./dictionary { Dictionary, Length }
+import ./locations { Locations }
 import ./phrasing { Step }
 import ./score { Beat, Cue, Origin, from_dictionary, written }
 import ./signs
@@ -10,23 +11,30 @@ import ./source { Mistakes, Problem, Word }
 // Reports the first mistake in each step. One in a span's name is reported once, however many steps
 // the span covers.
 pub fn resolve(steps: [Step], lexicon: Dictionary) -> List<Beat> fails Mistakes {
-  var beats = List<Beat>(), problems = Set<Problem>()
+  var beats = List<Beat>(), problems = Set<Problem>(), locations = Locations.new()
   for step in steps {
-    beats.push(beat(step, lexicon)) catch problem { problems.add(problem) }
+    beats.push(beat(step, lexicon, edit locations)) catch problem { problems.add(problem) }
   }
 
   if not problems.is_empty() { fail Mistakes { problems: problems.keys() } }
   beats
 }
 
-fn beat(step: Step, lexicon: Dictionary) -> Beat {
+fn beat(step: Step, lexicon: Dictionary, edit locations: Locations) -> Beat {
+  // The gaze is written before the signs, and may give a name that they use.
+  gaze = step.gaze.map(word => Cue {
+    detail: locations.resolve(word, lexicon),
+    position: word.position,
+  }) else lexicon.defaults.gaze.map(default_cue)
+
   pause = step.signs.first_where(is_pause)
   if pause is some(word) and step.signs.size > 1 {
     fail word.problem("a pause can't be joined to anything")
   }
 
-  requests =
-    step.signs.filter(word => not is_pause(word)).map(word => signs.parse(word, step.lead, lexicon))
+  requests = step.signs
+    .filter(word => not is_pause(word))
+    .map(word => signs.parse(word, step.lead, lexicon, edit locations))
   (length, length_origin) = if pause is some(word) {
     pause_length(word, lexicon)
   } else {
@@ -39,7 +47,7 @@ fn beat(step: Step, lexicon: Dictionary) -> Beat {
     signs: requests.map(request => request.sign(lexicon)),
     holds: step.holds,
     faces: faces(step, requests, lexicon),
-    gaze: gaze(step, lexicon),
+    gaze,
   }
 }
 
@@ -88,11 +96,6 @@ fn faces(step: Step, requests: [Request], lexicon: Dictionary) -> List<Cue> {
 
   if cues.is_empty() and lexicon.defaults.face is some(face) { cues.push(default_cue(face)) }
   cues
-}
-
-fn gaze(step: Step, lexicon: Dictionary) -> Cue? {
-  word = step.gaze else return lexicon.defaults.gaze.map(default_cue)
-  Cue { detail: written(lexicon.listed(:place, word)), position: word.position }
 }
 
 fn default_cue(value: Str) -> Cue { Cue { detail: from_dictionary(value), position: none } }

@@ -39,11 +39,20 @@ test "every unknown gloss is reported" {
 
 test "a span's unknown name is reported once" {
   expect mistakes("[angry ME ME] <moon ME ME>")
-    == "1:2 'angry' isn't among the dictionary's faces\n1:16 'moon' isn't among the dictionary's places"
+    == "1:2 'angry' isn't among the dictionary's faces\n1:16 'moon' isn't among the dictionary's places, and hasn't been named in this example"
 }
 
 test "with no defaults, the face and the gaze are left blank" {
   lexicon = dictionary.parse("shapes B\nplaces a\nsign X shape=B place=a ms=1")
   only = resolve(phrasing.parse(source.words("X", 1)).steps, lexicon)[0]
   expect only.faces.is_empty() and only.gaze is none
+}
+
+test "a name stands for one place, from where it's given" {
+  expect mistakes("<ana=a ME@ana ME@ana=a>") == ""
+  expect mistakes("ME@ana=a ME@ana=b") == "1:13 'ana' already names a in this example"
+  expect mistakes("ME@a=b") == "1:4 'a' is already a place in the dictionary"
+  expect mistakes("ME@ana=moon") == "1:8 'moon' isn't among the dictionary's places"
+  expect mistakes("ME@ana ME@ana=a").starts_with("1:4 'ana' isn't among")
+  expect mistakes("CAT@ana=a ME@ana") == "1:1 CAT isn't in the dictionary"
 }

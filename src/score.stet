@@ -6,7 +6,8 @@ import ./source { Position }
 // Where a detail came from. All but `written` are inherited.
 pub type Origin = written | dictionary | mirrored | held
 
-pub data Detail { value: Text, origin: Origin }
+// `alias` is the example's own name for a place, if that's how it was written.
+pub data Detail { value: Text, origin: Origin, alias: Text? = none }
 
 pub fn written(value: Str) -> Detail { Detail { value, origin: :written } }
 pub fn from_dictionary(value: Str) -> Detail { Detail { value, origin: :dictionary } }

@@ -1,6 +1,7 @@
 // One written sign, such as BIRD@a/shape=5/600, and what it asks of the hands.
 import ./dictionary
 import ./dictionary { Dictionary, Entry, Kind, Length, OtherHand }
+import ./locations { Locations }
 import ./score { Detail, Hands, Origin, Posture, Role, Sign, from_dictionary, written }
 import ./source
 import ./source { Word }
@@ -10,7 +11,7 @@ pub data Request {
   gloss: Word,
   entry: Entry,
   shape: Text?,
-  place: Text?,
+  place: Detail?,
   move: Text?,
   length: Length?,
   lead: Role,
@@ -18,9 +19,17 @@ pub data Request {
 }
 
 // `usual_lead` leads the sign, unless that says /nd.
-pub fn parse(word: Word, usual_lead: Role, lexicon: Dictionary) -> Request {
+pub fn parse(
+  word: Word,
+  usual_lead: Role,
+  lexicon: Dictionary,
+  edit locations: Locations,
+) -> Request {
   parts = word.split('/')
-  (gloss, place) = parts[0].cut('@')
+  (gloss, location) = parts[0].cut('@')
+
+  // This comes first, so that a name that's given here isn't lost to a mistake in the gloss.
+  place = location.map(given => locations.resolve(given, lexicon))
   entry = lexicon.entry(gloss)
 
   lengths = parts[1..].filter(is_number)
@@ -34,7 +43,7 @@ pub fn parse(word: Word, usual_lead: Role, lexicon: Dictionary) -> Request {
     gloss,
     entry,
     shape: lexicon.option(:shape, options.get("shape=")),
-    place: lexicon.option(:place, place),
+    place,
     move: lexicon.option(:move, options.get("move=")),
     length: lengths.first().map(length => dictionary.parse_length(length)),
     lead: if options.has("nd") { usual_lead.other() } else { usual_lead },
@@ -57,14 +66,14 @@ pub fn Request.sign(self, lexicon: Dictionary) -> Sign {
   claim result.postures.of(@lead) is some(posture)
     and posture.shape.value == (@shape else @entry.form.shape)
     and (if @shape is some(shape) { posture.shape == written(shape) })
-    and (if @place is some(place) { posture.place == written(place) })
+    and (if @place is some(place) { posture.place == place })
     and (if @move is some(move) { posture.move == written(move) })
 
   // Neither hand has a detail that's marked as written and wasn't.
   claim every role: Role {
     if result.postures.of(role) is some(posture) {
       is_honest(posture.shape, @shape)
-        and is_honest(posture.place, @place)
+        and is_honest(posture.place, @place?.value)
         and is_honest(posture.move, @move)
     }
   }
@@ -88,7 +97,7 @@ fn Request.leading_posture(self, lexicon: Dictionary) -> Posture {
   Posture {
     gloss: written(@gloss.text),
     shape: @shape.map(written) else from_dictionary(form.shape),
-    place: @place.map(written) else @inherit(:place, form.place, lexicon),
+    place: @place else @inherit(:place, form.place, lexicon),
     move: @move.map(written) else form.move.map(move => @inherit(:move, move, lexicon)),
     position: @gloss.position,
   }

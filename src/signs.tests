@@ -1,7 +1,8 @@
 import ./helpers
 
 fn request(text: Str) -> Request {
-  parse(source.words(text, 1)[0], :dominant, helpers.lexicon())
+  var named = Locations.new()
+  parse(source.words(text, 1)[0], :dominant, helpers.lexicon(), edit named)
 }
 
 fn describe(hand: Posture?) -> Text {
@@ -67,7 +68,8 @@ test "the non-dominant hand leads a reflection of the dictionary's sign" {
 }
 
 test "a wrong detail is reported at its own column" {
-  expect mistake("ME@moon") == "1:4 'moon' isn't among the dictionary's places"
+  expect mistake("ME@moon")
+    == "1:4 'moon' isn't among the dictionary's places, and hasn't been named in this example"
   expect mistake("ME@") == "1:4 a name is missing here"
   expect mistake("@a") == "1:1 a name is missing here"
   expect mistake("ME/50/shape=Z") == "1:13 'Z' isn't among the dictionary's shapes"
