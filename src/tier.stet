@@ -11,6 +11,20 @@ pub type Tier<T: Equal + Copy> { pub readonly intervals: List<Interval<T>> }
     every earlier in 0..later { @intervals[earlier].end <= @intervals[later].start }
   }
 
+// No tier has two values at one moment, so no hand has two shapes.
+pub proof fn one_value_at_a_time<T: Equal + Copy>(tier: Tier<T>, moment: Int) {
+  claim every i, a in tier.intervals {
+    every j, b in tier.intervals {
+      if a.start <= moment < a.end and b.start <= moment < b.end { i == j }
+    }
+  }
+}
+
+// What the tier has at this moment.
+pub spec fn Tier.at(self, moment: Int) -> T? {
+  @intervals.first_where(interval => interval.start <= moment < interval.end)?.value
+}
+
 pub spec fn is_rising(times: [Int]) -> Bool {
   every later in 0..times.size {
     every earlier in 0..later { times[earlier] < times[later] }
@@ -23,25 +37,13 @@ pub fn of<T: Equal + Copy>(times: [Int], values: [T?]) -> Tier<T> {
   require times.size == values.size + 1
   proved require is_rising(times)
 
-  // An interval holds what was given for each stretch of time that it touches, and covers all of
-  // it.
-  claim every interval in result.intervals {
-    every i in 0..values.size {
-      if interval.start < times[i + 1] and times[i] < interval.end {
-        values[i] == interval.value and interval.start <= times[i] and times[i + 1] <= interval.end
-      }
-    }
+  // At each moment, the tier has just what was given for it.
+  claim every i in 0..values.size {
+    every moment in times[i]..times[i + 1] { result.at(moment) == values[i] }
   }
 
   // Every interval starts and ends at one of the times.
   claim result.intervals.all(interval => times.has(interval.start) and times.has(interval.end))
-
-  // No value is lost.
-  claim every i in 0..values.size {
-    if values[i] is not none {
-      any interval in result.intervals { interval.start <= times[i] < interval.end }
-    }
-  }
 
   var intervals = List<Interval<T>>()
   for index, given in values {
@@ -74,5 +76,10 @@ pub fn of<T: Equal + Copy>(times: [Int], values: [T?]) -> Tier<T> {
     }
   }
 
-  Tier { intervals }
+  tier = Tier { intervals }
+  prove every i in 0..values.size {
+    every moment in times[i]..times[i + 1] { tier.at(moment) == values[i] }
+  }
+
+  tier
 }

@@ -1,6 +1,6 @@
 // Lays an example's beats end to end, and makes a tier for each part of the body.
 import ./hands
-import ./hands { Outcome }
+import ./hands { Outcome, accounts_for_signs, is_unchanged }
 import ./score
 import ./score { Beat, Cue, Hands, Posture, Role }
 import ./tier
@@ -20,6 +20,34 @@ pub data TooLong {}
 
 pub fn expand(beats: [Beat]) -> Timeline {
   claim if succeeds { is_timed(beats, result.times) }
+  claim fails == (beats.sum(beat => beat.length) > Int.max_value())
+
+  // At every moment of a hold, the hand is as it was a millisecond before that beat.
+  claim if succeeds {
+    every hand: Role {
+      every i in 1..beats.size {
+        every moment in result.times[i]..result.times[i + 1] {
+          if beats[i].is_held(hand) {
+            is_unchanged(
+              result.hands.of(hand).at(result.times[i] - 1),
+              result.hands.of(hand).at(moment),
+            )
+          }
+        }
+      }
+    }
+  }
+
+  // Each sign is made or reported, and the tiers show that for the whole of its beat.
+  claim if succeeds {
+    result.outcomes.size == beats.size and every i, beat in beats {
+      accounts_for_signs(beat, result.outcomes[i])
+        and every moment in result.times[i]..result.times[i + 1] {
+          result.hands.dominant.at(moment) == result.outcomes[i].postures.dominant
+            and result.hands.non_dominant.at(moment) == result.outcomes[i].postures.non_dominant
+        }
+    }
+  }
 
   times = boundaries(beats)
   outcomes = perform_all(beats)
@@ -57,9 +85,25 @@ fn boundaries(beats: [Beat]) -> List<Int> {
   times
 }
 
+spec fn are_outcomes(beats: [Beat], outcomes: [Outcome]) -> Bool {
+  outcomes.size == beats.size
+    and (every i, beat in beats { accounts_for_signs(beat, outcomes[i]) })
+    and every i in 1..beats.size {
+      every hand: Role {
+        if beats[i].is_held(hand) {
+          is_unchanged(outcomes[i - 1].postures.of(hand), outcomes[i].postures.of(hand))
+        }
+      }
+    }
+}
+
 fn perform_all(beats: [Beat]) -> List<Outcome> {
+  claim are_outcomes(beats, result)
+
   var outcomes = List<Outcome>()
-  for beat in beats {
+  for index, beat in beats {
+    invariant are_outcomes(beats[..index], outcomes)
+
     outcomes.push(hands.perform(beat, outcomes.last()?.postures else score.neither_hand()))
   }
 
