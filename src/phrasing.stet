@@ -21,6 +21,9 @@ pub fn split_examples(text: Str) -> List<List<Word>> {
   var examples = List<List<Word>>(), is_continued = false
   for index, line in text.lines() {
     var words = source.words(line, index + 1)
+
+    // Otherwise a stray backslash would join two examples that are far apart.
+    if line.chars.all(c => c.is_space()) { is_continued = false }
     if words.is_empty() { continue }
     if not is_continued { examples.push([]) }
     is_continued = words.last()?.text == "\\"

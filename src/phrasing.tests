@@ -10,6 +10,10 @@ test "an example is a line, or several that end with a backslash" {
   expect examples.map(words => words.map(word => word.text).join(" ")) == ["A B", "C D", "E"]
 }
 
+test "a blank line ends an example, even after a backslash" {
+  expect split_examples("A \\\n \nB").size == 2
+}
+
 test "an example is known by its label, or else by its line" {
   expect phrase("(Ana 12/3) YO").label == "Ana 12/3"
   expect phrase("YO").label == "line 7"
