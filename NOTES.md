@@ -19,3 +19,24 @@ SPEC.md gives no notation, so this program has its own. These readings need the 
 6. A detail is marked as written only if I wrote it in the example, and what I write wins over the
    dictionary.
 7. A mistake is reported with its line and column. Nothing is guessed in its place.
+
+## Other rules
+- Names are compared exactly, with their capitals and accents, however an accent was typed. They
+  can't contain spaces, control characters or any of `[ ] < > { } ( ) & \ @ / = ~ |`.
+- A label can be used once in a file. An example with no label is called `line N`.
+- A blank line ends an example even after a `\`. A line with only a comment doesn't.
+- Every bracket has to be closed in its example, and cover at least one sign or pause.
+- A held hand has no movement. Holding a hand that's at rest is reported, and it stays at rest.
+- A hold stays on the same hand across `/swap`. `}` releases the latest hold.
+- Of two signs joined by `&` that need one hand, the first is made and the second is reported.
+- A sign that isn't made keeps its gloss, its length and its facial expression.
+- A sign that's led by the hand that wasn't dominant at the example's start gets the mirror images of
+  the dictionary's places and movements. Those that were written stay as written.
+- A mirroring hand copies what the leading hand really does, including written details. `/2h` on a
+  sign with a base hand makes that hand a mirror.
+- A base hand goes to the sign's place, unless it has a `base-place=`.
+- The second hand's gloss is marked as written only if `/2h` called for that hand.
+- A repeated sign, or a repeated span of the face or gaze, has an interval for each time.
+- A location's name can't be one of the dictionary's places, or be moved to another place.
+- The dictionary's mistakes are reported a stage at a time: lists of names, the default line, signs.
+- The CSV has values exactly as they were typed, with no protection against spreadsheet formulas.

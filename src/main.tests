@@ -235,3 +235,17 @@ test "a named location serves the signs and the gaze after it, in its own exampl
     expect run_csv("{example}\nME@school").stderr.starts_with("<stdin>:2:4: 'school' isn't")
   })
 }
+
+const sample_dictionary: [u8] = embed "../sample/dictionary.txt"
+const sample_examples: [u8] = embed "../sample/examples.txt"
+const readme: [u8] = embed "../README.md"
+
+test "the samples have no mistakes, and the README shows their real chart" with scenarios {
+  with_tool(() => {
+    write_file("dict", sample_dictionary)
+    write_file("in", sample_examples)
+    output = run_command("dict in")
+    expect output.exit_code == 0
+    expect readme.contains(output.stdout.cut_text("\n(2)").0)
+  })
+}

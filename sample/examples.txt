@@ -1,0 +1,6 @@
+# The weak hand stays in CASA's shape while the other goes on, and a question spans two signs.
+(1) CASA@casa=a {nd YO [pregunta <casa IR@casa> IX@b]}
+
+# A left-handed signer, two signs at once, and two expressions at once.
+(2) /left ÁRBOL/nd & PÁJARO@a/700 _/150 \
+    [negación SABER/2h TRISTE]
