@@ -23,6 +23,10 @@ echo 'ME ME' > in
 expect_exit 0 "$PROGRAM" dict in --format csv
 expect_text out 'right shape,200,400,B,dictionary'
 
+if [ -w /dev/full ]; then
+  expect_exit 3 sh -c '"$PROGRAM" dict in > /dev/full'
+fi
+
 expect_exit 2 "$PROGRAM" missing
 expect_text err 'no such file or folder'
 

@@ -1,0 +1,25 @@
+#!/bin/sh
+# Runs the built program, $PROGRAM, on far more than a research group would type.
+set -eu
+
+awk 'BEGIN {
+  print "shapes 1 B\nplaces chest a\nfaces question\ndefault ms=400"
+  for (i = 0; i < 50000; i++) print "sign S" i " shape=1 place=chest"
+}' > dict
+
+# Many examples.
+awk 'BEGIN { for (i = 0; i < 50000; i++) print "S" i "/2h {nd [question <a S1@a>] S2}" }' > many
+"$PROGRAM" dict many > out
+test "$(grep -c 'hand dominant' out)" = 50000
+
+# One example, whose hold and expression last for 50,000 signs.
+awk 'BEGIN {
+  print "S0/nd/shape=B {nd [question \\"
+  for (i = 0; i < 50000; i++) print "S" i " \\"
+  print "]}"
+}' > long
+"$PROGRAM" dict long --format csv > out
+grep -qx 'line 1,right,left shape,400,20000400,B,held,' out
+grep -qx 'line 1,right,face,400,20000400,question,written,' out
+"$PROGRAM" dict long --width 80 > out
+test "$(awk 'length > 80' out | wc -l)" -eq 0
