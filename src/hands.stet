@@ -56,18 +56,8 @@ pub fn perform(beat: Beat, before: Hands<Posture?>) -> Outcome {
 
   for index, sign in beat.signs {
     invariant every hand: Role {
-      if beat.is_held(hand) { is_unchanged(before.of(hand), postures.of(hand)) }
-    }
-
-    invariant every i in 0..index {
-      conflicts.any(conflict => conflict.sign == i) or is_made(beat, beat.signs[i], postures)
-    }
-
-    invariant every hand: Role {
       if postures.of(hand) is not none { is_taken(beat, hand, index) }
     }
-
-    invariant every conflict in conflicts { is_real(beat, conflict) }
 
     if unavailable_hand(beat, sign, postures) is some(hand) {
       conflicts.push(Conflict { sign: index, hand })

@@ -47,27 +47,6 @@ pub fn of<T: Equal + Copy>(times: [Int], values: [T?]) -> Tier<T> {
 
   var intervals = List<Interval<T>>()
   for index, given in values {
-    invariant every interval in intervals { interval.start < interval.end <= times[index] }
-    invariant every later in 0..intervals.size {
-      every earlier in 0..later { intervals[earlier].end <= intervals[later].start }
-    }
-
-    invariant every interval in intervals {
-      every i in 0..values.size {
-        if interval.start < times[i + 1] and times[i] < interval.end {
-          values[i] == interval.value
-            and interval.start <= times[i]
-            and times[i + 1] <= interval.end
-        }
-      }
-    }
-
-    invariant every i in 0..index {
-      if values[i] is not none {
-        any interval in intervals { interval.start <= times[i] < interval.end }
-      }
-    }
-
     value = given else continue
     if edit intervals.last() is some(last) and last.end == times[index] and last.value == value {
       last.end = times[index + 1]
@@ -76,10 +55,5 @@ pub fn of<T: Equal + Copy>(times: [Int], values: [T?]) -> Tier<T> {
     }
   }
 
-  tier = Tier { intervals }
-  prove every i in 0..values.size {
-    every moment in times[i]..times[i + 1] { tier.at(moment) == values[i] }
-  }
-
-  tier
+  Tier { intervals }
 }

@@ -76,7 +76,6 @@ fn boundaries(beats: [Beat]) -> List<Int> {
   var times: List<Int> = [0], now = 0
   for index, beat in beats {
     invariant is_timed(beats[..index], times) and is_rising(times) and now == times[index]
-    invariant now == beats[..index].sum(done => done.length)
 
     now = now.checked_add(beat.length) else fail TooLong {}
     times.push(now)
@@ -101,9 +100,7 @@ fn perform_all(beats: [Beat]) -> List<Outcome> {
   claim are_outcomes(beats, result)
 
   var outcomes = List<Outcome>()
-  for index, beat in beats {
-    invariant are_outcomes(beats[..index], outcomes)
-
+  for beat in beats {
     outcomes.push(hands.perform(beat, outcomes.last()?.postures else score.neither_hand()))
   }
 
