@@ -7,31 +7,42 @@ pub data Conflict { sign: Int, hand: Role }
 
 pub data Outcome { postures: Hands<Posture?>, conflicts: List<Conflict> }
 
-// Every sign is reported, or else made in full by hands that aren't held. No report is a false
-// alarm.
+// A sign is reported, once, if it needs a hand that's taken. Any other is made in full. A hand that
+// isn't taken is at rest, so it keeps nothing after a hold, and makes no part of a reported sign.
 pub spec fn accounts_for_signs(beat: Beat, outcome: Outcome) -> Bool {
-  (every i, sign in beat.signs {
-    outcome.conflicts.any(conflict => conflict.sign == i) or is_made(beat, sign, outcome.postures)
-  }) and (every conflict in outcome.conflicts { is_real(beat, conflict) })
+  conflicts = outcome.conflicts
+  (every i in 0..beat.signs.size { is_reported(conflicts, i) or is_made(beat, i, outcome) })
+    and (every conflict in conflicts { is_real(beat, conflicts, conflict) })
+    and (every i in 1..conflicts.size { conflicts[i - 1].sign < conflicts[i].sign })
+    and every hand: Role {
+      is_taken(beat, conflicts, hand, beat.signs.size) or outcome.postures.of(hand) is none
+    }
 }
 
-spec fn is_made(beat: Beat, sign: Sign, postures: Hands<Posture?>) -> Bool {
-  every hand: Role {
+pub spec fn is_reported(conflicts: [Conflict], index: Int) -> Bool {
+  conflicts.any(conflict => conflict.sign == index)
+}
+
+spec fn is_made(beat: Beat, index: Int, outcome: Outcome) -> Bool {
+  beat.signs.get(index) is some(sign) and every hand: Role {
     if sign.needs(hand) {
-      not beat.is_held(hand) and postures.of(hand) == sign.postures.of(hand)
+      not is_taken(beat, outcome.conflicts, hand, index)
+        and outcome.postures.of(hand) == sign.postures.of(hand)
     }
   }
 }
 
-spec fn is_real(beat: Beat, conflict: Conflict) -> Bool {
+spec fn is_real(beat: Beat, conflicts: [Conflict], conflict: Conflict) -> Bool {
   0 <= conflict.sign < beat.signs.size
     and beat.signs[conflict.sign].needs(conflict.hand)
-    and is_taken(beat, conflict.hand, conflict.sign)
+    and is_taken(beat, conflicts, conflict.hand, conflict.sign)
 }
 
-// The hand is held, or a sign before this index needs it.
-spec fn is_taken(beat: Beat, hand: Role, index: Int) -> Bool {
-  beat.is_held(hand) or any i, sign in beat.signs { i < index and sign.needs(hand) }
+// The hand is held, or is making a sign before this index. A reported sign takes no hand.
+spec fn is_taken(beat: Beat, conflicts: [Conflict], hand: Role, index: Int) -> Bool {
+  beat.is_held(hand) or any i, sign in beat.signs {
+    i < index and sign.needs(hand) and not is_reported(conflicts, i)
+  }
 }
 
 // A hand at rest stays at rest. Any other keeps its shape and its place, and doesn't move.
@@ -56,7 +67,16 @@ pub fn perform(beat: Beat, before: Hands<Posture?>) -> Outcome {
 
   for index, sign in beat.signs {
     invariant every hand: Role {
-      if postures.of(hand) is not none { is_taken(beat, hand, index) }
+      is_taken(beat, conflicts, hand, index)
+        == (beat.is_held(hand) or postures.of(hand) is not none)
+    }
+
+    invariant every conflict in conflicts {
+      conflict.sign < index and is_real(beat, conflicts, conflict)
+    }
+
+    invariant every i in 0..index {
+      is_reported(conflicts, i) or is_made(beat, i, Outcome { postures, conflicts })
     }
 
     if unavailable_hand(beat, sign, postures) is some(hand) {

@@ -175,6 +175,15 @@ test "a sign that needs a held hand is reported, and the hand doesn't change" wi
   })
 }
 
+test "a sign that isn't made leaves its other hand free" with scenarios {
+  with_tool(() => {
+    output = run_csv(`TREE/nd {nd HOUSE & BIRD}`)
+    expect output.stderr == "<stdin>:1:13: HOUSE needs the left hand, which is still holding TREE\n"
+    expect tier(output, "right sign") == "400,900,BIRD,written"
+    expect tier(output, "not made") == "400,900,HOUSE,written"
+  })
+}
+
 test "a hold stays on its hand when dominance is swapped" with scenarios {
   with_tool(() => {
     output = run_csv(`TREE {d /swap BIRD}`)
