@@ -45,11 +45,19 @@ spec fn is_taken(beat: Beat, conflicts: [Conflict], hand: Role, index: Int) -> B
   }
 }
 
-// A hand at rest stays at rest. Any other keeps its shape and its place, and doesn't move.
+// A hand at rest stays at rest. Any other keeps its sign, its shape and its place, which are now
+// marked as held, and doesn't move.
 pub spec fn is_unchanged(before: Posture?, now: Posture?) -> Bool {
-  before?.shape.value == now?.shape.value
-    and before?.place.value == now?.place.value
-    and now?.move is none
+  was = before else return now is none
+  now is some(posture)
+    and is_kept(was.gloss, posture.gloss)
+    and is_kept(was.shape, posture.shape)
+    and is_kept(was.place, posture.place)
+    and posture.move is none
+}
+
+spec fn is_kept(before: Detail, now: Detail) -> Bool {
+  now.value == before.value and now.alias == before.alias and now.origin == :held
 }
 
 // `before` is what the hands did in the last beat. Signs get the hands that aren't held, in the

@@ -209,6 +209,15 @@ test "holding a hand that's at rest is reported once" with scenarios {
   })
 }
 
+test "both hands are at rest before an example, however the last one ended" with scenarios {
+  with_tool(() => {
+    output = run_csv("HOUSE\n\{nd ME}")
+    expect output.stderr
+      == "<stdin>:2:1: the left hand is at rest here, so it has no shape to hold\n"
+    expect tier(output, "left shape") == "0,500,B,mirrored"
+  })
+}
+
 test "an expression spans several signs as one interval" with scenarios {
   with_tool(() => {
     expect tier(run_csv("ME ME [question ME _ ME] [question ME]"), "face")

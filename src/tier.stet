@@ -42,6 +42,17 @@ pub fn of<T: Equal + Copy>(times: [Int], values: [T?]) -> Tier<T> {
     every moment in times[i]..times[i + 1] { result.at(moment) == values[i] }
   }
 
+  // It has nothing before the first time, or from the last one on.
+  claim result.intervals.all(
+    interval => times[0] <= interval.start and interval.end <= times[values.size]
+  )
+
+  // A value that goes on isn't cut in two.
+  claim every i in 1..result.intervals.size {
+    result.intervals[i - 1].end < result.intervals[i].start
+      or result.intervals[i - 1].value != result.intervals[i].value
+  }
+
   // Every interval starts and ends at one of the times.
   claim result.intervals.all(interval => times.has(interval.start) and times.has(interval.end))
 

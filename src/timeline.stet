@@ -22,12 +22,13 @@ pub fn expand(beats: [Beat]) -> Timeline {
   claim if succeeds { is_timed(beats, result.times) }
   claim fails == (beats.sum(beat => beat.length) > Int.max_value())
 
-  // At every moment of a hold, the hand is as it was a millisecond before that beat.
+  // At every moment of a hold, the hand is as it was a millisecond before that beat. Before the
+  // first beat, it was at rest.
   claim if succeeds {
     every hand: Role {
-      every i in 1..beats.size {
+      every i, beat in beats {
         every moment in result.times[i]..result.times[i + 1] {
-          if beats[i].is_held(hand) {
+          if beat.is_held(hand) {
             is_unchanged(
               result.hands.of(hand).at(result.times[i] - 1),
               result.hands.of(hand).at(moment),
@@ -87,10 +88,10 @@ fn boundaries(beats: [Beat]) -> List<Int> {
 spec fn are_outcomes(beats: [Beat], outcomes: [Outcome]) -> Bool {
   outcomes.size == beats.size
     and (every i, beat in beats { accounts_for_signs(beat, outcomes[i]) })
-    and every i in 1..beats.size {
+    and every i, beat in beats {
       every hand: Role {
-        if beats[i].is_held(hand) {
-          is_unchanged(outcomes[i - 1].postures.of(hand), outcomes[i].postures.of(hand))
+        if beat.is_held(hand) {
+          is_unchanged(outcomes.get(i - 1)?.postures.of(hand), outcomes[i].postures.of(hand))
         }
       }
     }
