@@ -1,6 +1,6 @@
 // The rows that are printed for an example, with one kind of detail in each.
 import ./score { Beat, Detail, Posture, Side, written }
-import ./tier { Interval, Tier }
+import ./tier { Interval, Tier, is_rising }
 import ./timeline { Timeline }
 
 pub type Cell = Interval<List<Detail>>
@@ -10,7 +10,74 @@ pub data Row { name: Text, cells: List<Cell> }
 
 pub data Sheet { label: Text, dominant: Side, times: List<Int>, rows: List<Row> }
 
+// What the row has at this moment.
+spec fn Row.at(self, moment: Int) -> [Detail] {
+  @cells.first_where(cell => cell.start <= moment < cell.end)?.value else []
+}
+
+// What a reader finds at this moment, in the row that has this name.
+pub spec fn shown(rows: [Row], name: Str, moment: Int) -> [Detail] {
+  row = rows.first_where(each_row => each_row.name == name) else return []
+  row.at(moment)
+}
+
+// That side's four rows have this posture and nothing else. They're blank for a hand at rest.
+pub spec fn shows_hand(rows: [Row], side: Side, moment: Int, posture: Posture?) -> Bool {
+  is_just(shown(rows, "{side} sign", moment), posture?.gloss)
+    and is_just(shown(rows, "{side} shape", moment), posture?.shape)
+    and is_just(shown(rows, "{side} place", moment), posture?.place)
+    and is_just(shown(rows, "{side} move", moment), posture?.move)
+}
+
+spec fn is_just(details: [Detail], expected: Detail?) -> Bool {
+  details.size <= 1 and details.first() == expected
+}
+
+spec fn is_in_order(cells: [Cell]) -> Bool {
+  every later in 0..cells.size {
+    every earlier in 0..later { cells[earlier].end <= cells[later].start }
+  }
+}
+
 pub fn of(beats: [Beat], timeline: Timeline, dominant: Side) -> List<Row> {
+  proved require timeline.fits(beats)
+
+  // No two rows have one name, and no row has two cells at one moment, so `shown` misses nothing.
+  claim every later in 0..result.size {
+    every earlier in 0..later { result[earlier].name != result[later].name }
+  }
+
+  claim every row in result { is_in_order(row.cells) }
+
+  // The dominant hand goes under the dominant side's name, and the other hand under the other's.
+  claim every side: Side {
+    every moment: Int {
+      if side == dominant {
+        shows_hand(result, side, moment, timeline.hands.dominant.at(moment))
+      } else {
+        shows_hand(result, side, moment, timeline.hands.non_dominant.at(moment))
+      }
+    }
+  }
+
+  // The rows for the face and the gaze have just what their tiers have.
+  claim every moment: Int {
+    shown(result, "face", moment) == (timeline.face.at(moment) else []).map(cue => cue.detail)
+      and is_just(shown(result, "gaze", moment), timeline.gaze.at(moment)?.detail)
+  }
+
+  // The other rows give each beat's signs, its length, and the signs that weren't made.
+  claim every i, beat in beats {
+    every moment in timeline.times[i]..timeline.times[i + 1] {
+      shown(result, "gloss", moment) == beat.signs.map(sign => written(sign.gloss))
+        and shown(result, "length", moment)
+          == [Detail { value: "{beat.length}", origin: beat.length_origin }]
+        and shown(result, "not made", moment) == timeline.outcomes[i].conflicts.map(
+          conflict => written(beat.signs[conflict.sign].gloss)
+        )
+    }
+  }
+
   var rows = List<Row>()
   rows.push(beat_row("gloss", timeline.times, i => beats[i].signs.map(sign => written(sign.gloss))))
   rows.push(beat_row("length", timeline.times, i => [
@@ -35,6 +102,8 @@ pub fn of(beats: [Beat], timeline: Timeline, dominant: Side) -> List<Row> {
 // Changing the dominant hand exchanges the cells of the right hand's four rows with the left's. All
 // the other cells stay as they are, and so does every time.
 pub proof fn dominance_only_swaps_hands(beats: [Beat], timeline: Timeline) {
+  require timeline.fits(beats)
+
   spec right_handed = of(beats, timeline, :right)
   spec left_handed = of(beats, timeline, :left)
   claim left_handed.size == right_handed.size
@@ -58,6 +127,12 @@ fn hand_on(side: Side, timeline: Timeline, dominant: Side) -> read Tier<Posture>
 
 // A row with a cell for each beat that has details.
 fn beat_row(name: Str, times: [Int], details: fn(Int) -> List<Detail>) -> Row {
+  proved require is_rising(times)
+  claim result.name == name and is_in_order(result.cells)
+  claim every i in 0..times.size - 1 {
+    every moment in times[i]..times[i + 1] { result.at(moment) == details(i) }
+  }
+
   var cells = List<Cell>()
   for i in 0..times.size - 1 {
     value = details(i)
@@ -80,6 +155,11 @@ fn hand_rows(side: Side, hand: Tier<Posture>) -> List<Row> {
 
 // A row with a cell for each interval that has details.
 fn tier_row<T: Equal + Copy>(name: Str, tier: Tier<T>, details: fn(T) -> List<Detail>) -> Row {
+  claim result.name == name and is_in_order(result.cells)
+  claim every moment: Int {
+    result.at(moment) == if tier.at(moment) is some(value) { details(value) } else { [] }
+  }
+
   cells = tier.intervals.map(interval => Cell {
     start: interval.start,
     end: interval.end,

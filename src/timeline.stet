@@ -15,11 +15,19 @@ pub data Timeline {
   gaze: Tier<Cue>,
 }
 
+// The timeline has a time and an outcome for each of these beats.
+pub spec fn Timeline.fits(self, beats: [Beat]) -> Bool {
+  @times.size == beats.size + 1
+    and is_rising(@times)
+    and @outcomes.size == beats.size
+    and every i, beat in beats { accounts_for_signs(beat, @outcomes[i]) }
+}
+
 // The example's end doesn't fit in an Int.
 pub data TooLong {}
 
 pub fn expand(beats: [Beat]) -> Timeline {
-  claim if succeeds { is_timed(beats, result.times) }
+  claim if succeeds { is_timed(beats, result.times) and result.fits(beats) }
   claim fails == (beats.sum(beat => beat.length) > Int.max_value())
 
   // At every moment of a hold, the hand is as it was a millisecond before that beat. Before the
@@ -47,6 +55,15 @@ pub fn expand(beats: [Beat]) -> Timeline {
           result.hands.dominant.at(moment) == result.outcomes[i].postures.dominant
             and result.hands.non_dominant.at(moment) == result.outcomes[i].postures.non_dominant
         }
+    }
+  }
+
+  // The face and the gaze have what each beat has, for the whole of it.
+  claim if succeeds {
+    every i, beat in beats {
+      every moment in result.times[i]..result.times[i + 1] {
+        (result.face.at(moment) else []) == beat.faces and result.gaze.at(moment) == beat.gaze
+      }
     }
   }
 
