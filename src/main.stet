@@ -58,6 +58,9 @@ fn print_examples(
 }
 
 fn report(file_name: Str, problems: [Problem]) {
+  // Each problem gets a line.
+  claim io.print_error.calls.size == problems.size
+
   for problem in problems {
     line = "{file_name}:{problem.position.line}:{problem.position.column}: {problem.message}"
     io.print_error(printf.replace_control_chars(line))
@@ -65,6 +68,16 @@ fn report(file_name: Str, problems: [Problem]) {
 }
 
 fn main() -> u8 {
+  // A run in which a sign or a hold had a problem never exits with 0.
+  claim every translate.lay_out(_, _, _) returned translation {
+    translation.problems.is_empty() or result != 0
+  }
+
+  // Unless the output was lost, the examples' problems are all reported.
+  claim if result != output_was_lost {
+    after print_examples(_, _, _, _) returned problems { report(_, problems) called }
+  }
+
   options = cli.read<Options>("tiers") catch e { return cli.report(e) }
   lexicon = dictionary.parse(io.read_text(options.dictionary.path())) catch e {
     match e {

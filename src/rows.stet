@@ -17,6 +17,8 @@ spec fn Row.at(self, moment: Int) -> [Detail] {
 
 // What a reader finds at this moment, in the row that has this name.
 pub spec fn shown(rows: [Row], name: Str, moment: Int) -> [Detail] {
+  opaque
+
   row = rows.first_where(each_row => each_row.name == name) else return []
   row.at(moment)
 }

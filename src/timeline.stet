@@ -17,10 +17,7 @@ pub data Timeline {
 
 // The timeline has a time and an outcome for each of these beats.
 pub spec fn Timeline.fits(self, beats: [Beat]) -> Bool {
-  @times.size == beats.size + 1
-    and is_rising(@times)
-    and @outcomes.size == beats.size
-    and every i, beat in beats { accounts_for_signs(beat, @outcomes[i]) }
+  @times.size == beats.size + 1 and is_rising(@times) and are_outcomes(beats, @outcomes)
 }
 
 // The example's end doesn't fit in an Int.
@@ -102,7 +99,7 @@ fn boundaries(beats: [Beat]) -> List<Int> {
   times
 }
 
-spec fn are_outcomes(beats: [Beat], outcomes: [Outcome]) -> Bool {
+pub spec fn are_outcomes(beats: [Beat], outcomes: [Outcome]) -> Bool {
   outcomes.size == beats.size
     and (every i, beat in beats { accounts_for_signs(beat, outcomes[i]) })
     and every i, beat in beats {
