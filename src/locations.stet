@@ -7,11 +7,20 @@ pub type Locations { places: Map<Text, Text> = Map() }
 
 pub fn Locations.new() -> Locations { Locations {} }
 
+// The detail is marked as written, and has the place that this word stands for.
+pub spec fn Locations.means(self, word: Word, detail: Detail) -> Bool {
+  detail.origin == :written and match detail.alias {
+    some(name) => name == word.text.cut('=').0 and @places.get(name) == detail.value
+    none => detail.value == word.text
+  }
+}
+
 // Reads a place, a name that was given earlier, or name=place, which gives one.
 pub fn Locations.resolve(edit self, word: Word, lexicon: Dictionary) -> Detail {
   // Once given, a name stands for the same place to the end of the example.
   claim every name, place in old @places { @places.get(name) == place }
-  claim if succeeds and result.alias is some(name) { @places.get(name) == result.value }
+  claim if succeeds { @means(word, result) }
+  claim if succeeds and word.text.cut('=').1 is some(place) { result.value == place }
 
   (first, second) = word.cut('=')
   name = first.name()

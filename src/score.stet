@@ -9,7 +9,13 @@ pub type Origin = written | dictionary | mirrored | held
 // `alias` is the example's own name for a place, if that's how it was written.
 pub data Detail { value: Text, origin: Origin, alias: Text? = none }
 
-pub fn written(value: Str) -> Detail { Detail { value, origin: :written } }
+pub fn written(value: Str) -> Detail {
+  // Other claims call this, so a slip here would change them along with the code.
+  claim result.value == value and result.origin == :written
+
+  Detail { value, origin: :written }
+}
+
 pub fn from_dictionary(value: Str) -> Detail { Detail { value, origin: :dictionary } }
 
 // What one hand is doing. `position` is that of its sign, and tells a sign from its repetition.

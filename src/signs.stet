@@ -25,6 +25,8 @@ pub fn parse(
   lexicon: Dictionary,
   edit locations: Locations,
 ) -> Request {
+  claim if succeeds { result.gloss.position == word.position }
+
   parts = word.split('/')
   (gloss, location) = parts[0].cut('@')
 
@@ -77,6 +79,14 @@ pub fn Request.sign(self, lexicon: Dictionary) -> Sign {
         and is_honest(posture.move, @move)
     }
   }
+
+  // The second hand's gloss is marked as written just when /2h called for that hand.
+  claim if result.postures.of(@lead.other()) is some(posture) {
+    posture.gloss.origin == if @other_hand is none { :dictionary } else { :written }
+  }
+
+  // A message about the sign points at its gloss.
+  claim result.position == @gloss.position and result.gloss == @gloss.text
 
   lead = @leading_posture(lexicon)
   other = @other_posture(lead, lexicon)
