@@ -1,16 +1,26 @@
-// Compares the whole program with a plain model, on generated examples. The model follows
-// README.md, thinks in left and right hands, and uses none of the program's code.
+// Compares the whole program with a plain model, on generated dictionaries and examples. The model
+// follows README.md and NOTES.md, thinks in left and right hands, and uses none of the program's
+// code.
 import server/scenarios { run_command }
-import ./helpers
 import ./main
 
-// These repeat helpers.dictionary_text. An empty column means that there's none.
-table Gloss | text: Str | shape: Str | place: Str | move: Str | ms: Int | other: Str | face: Str {
-  me        | "ME"      | "1"        | "chest"    | "tap"     | 200     | ""         | ""
-  think     | "THINK"   | "1"        | "ipsi"     | "toward"  | 400     | ""         | ""
-  sad       | "SAD"     | "5"        | "chest"    | ""        | 400     | ""         | "sad"
-  house     | "HOUSE"   | "B"        | "front"    | "toward"  | 500     | "mirror"   | ""
-  reading   | "READ"    | "1"        | "front"    | "tap"     | 400     | "base"     | ""
+type Shape = flat | fist | hook
+type Place = chest | ipsi | contra
+type Move = tap | toward | away
+type Face = question | sad | neutral
+type Length = Int where 1 <= it <= 2000
+
+data Entry { shape: Shape, place: Place, move: Move?, ms: Length?, other: Other, face: Face? }
+type Other = unused | mirror | base(Base)
+data Base { shape: Shape, place: Place?, move: Move? }
+
+// It has an entry for each Gloss. The rest are its defaults.
+data Dictionary { entries: [Entry; 3], ms: Length?, face: Face?, gaze: Place? }
+
+table Gloss | text: Str {
+  me        | "ME"
+  house     | "HOUSE"
+  bank      | "#BANK"
 }
 
 table Count | suffix: Str {
@@ -19,28 +29,77 @@ table Count | suffix: Str {
   two       | "/2h"
 }
 
-type Spot = a | ipsi
 type Hand = left | right
 
-data Sign { gloss: Gloss, count: Count, is_weak: Bool, spot: Spot?, has_shape: Bool }
+// If the example has already given the name, it stands for the place that it was given then.
+data Location { place: Place, name: Name? }
+type Name = home | school
 
-// A step with no signs is a pause. The marks come before it.
-data Step { first: Sign?, second: Sign?, is_quick: Bool, marks: List<Mark> }
-type Mark = swap | hold(Hand) | question | sad | gaze
+data Sign {
+  gloss: Gloss,
+  count: Count,
+  is_weak: Bool,
+  location: Location?,
+  shape: Shape?,
+  move: Move?,
+  has_length: Bool,
+}
+
+type Signs = List<Sign> where it.size <= 4
+
+// A step with no signs is a pause. The marks come before it. `ms` is what's written for a length.
+data Step { signs: Signs, ms: Length?, marks: List<Mark> }
+type Mark = swap | hold(Hand) | face(Face) | gaze(Location?)
+
+// This is written where a length is needed, and none was drawn.
+const spare_ms = 400
 
 // What each row shows during one step, with the chart's marks.
 data Column { start: Int, end: Int, rows: Map<Text, Text> }
 
 type Model {
+  dictionary: Dictionary,
+  dominant: Hand,
   lead: Hand,
   held: List<Hand> = [],
   faces: List<Text> = [],
-  is_gazing: Bool = false,
+  gaze: Text? = none,
+  names: Map<Name, Place> = Map(),
   text: Text = "",
   columns: List<Column> = [],
   conflicts: Int = 0,
   has_empty_hold: Bool = false,
 }
+
+fn option<T: Shown>(key: Str, value: T?) -> Text { value.map(given => "{key}{given}") else "" }
+
+fn Dictionary.text(self) -> Text {
+  var text = "shapes flat fist hook\nplaces chest ipsi/contra\n"
+  for gloss in Gloss.all {
+    entry = @entry(gloss)
+    text.add("sign {gloss.text} shape={entry.shape} place={entry.place}")
+    text.add(option(" move=", entry.move) + option(" face=", entry.face))
+    text.add(option(" ms=", if @ms is none { @length(gloss) } else { entry.ms }))
+    match entry.other {
+      :unused => {}
+      :mirror => text.add(" mirror")
+      :base(base) => {
+        text.add(" base-shape={base.shape}")
+        text.add(option(" base-place=", base.place) + option(" base-move=", base.move))
+      }
+    }
+
+    text.add("\n")
+  }
+
+  defaults = option(" ms=", @ms) + option(" face=", @face) + option(" gaze=", @gaze)
+  if defaults != "" { text.add("default{defaults}\n") }
+  text + "moves tap toward/away\nfaces question sad neutral\n"
+}
+
+fn Dictionary.entry(self, gloss: Gloss) -> Entry { @entries[Int(gloss)] }
+
+fn Dictionary.length(self, gloss: Gloss) -> Length { @entry(gloss).ms else @ms else spare_ms }
 
 fn opposite(hand: Hand) -> Hand {
   if hand == :left { :right } else { :left }
@@ -56,6 +115,15 @@ table reflected(name: Str) -> Str {
 
 fn bare(caption: Str) -> Str {
   caption.trim_prefix("(").trim_suffix(")").trim_prefix("~").trim_prefix("=")
+}
+
+fn inherited(name: Str, is_reflected: Bool) -> Text {
+  "({if is_reflected { reflected(name) } else { name }})"
+}
+
+// A mirror image doesn't keep a location's name.
+fn mirrored(caption: Str) -> Text {
+  "(~{reflected(bare(caption).cut('=').1 else bare(caption))})"
 }
 
 fn toggle<T: Equal + Copy>(edit items: List<T>, item: T) {
@@ -75,7 +143,7 @@ fn Model.mark(edit self, marks: [Mark]) {
 
   for mark in marks {
     if mark is :hold(hand) { toggle(edit held, hand) }
-    if mark is :question | :sad { toggle(edit faces, "{mark}") }
+    if mark is :face(face) { toggle(edit faces, "{face}") }
   }
 
   if held != @held {
@@ -90,69 +158,100 @@ fn Model.mark(edit self, marks: [Mark]) {
     for face in faces { @text.add(" [{face}") }
   }
 
-  if marks.has(:gaze) {
-    @text.add(if @is_gazing { ">" } else { " <b" })
-    @is_gazing = not @is_gazing
+  if marks.first_where(mark => mark is :gaze(_)) is some(:gaze(target)) {
+    if @gaze is not none { @text.add(">") }
+    @gaze = target.map(location => @locate(" <", location))
   }
 
   @held = held
   @faces = faces
 }
 
-fn Sign.notation(self) -> Text {
-  var text = "{@gloss.text}"
-  if @spot is some(spot) { text.add("@{spot}") }
-  if @has_shape { text.add("/shape=G") }
-  if @is_weak { text.add("/nd") }
-  text + @count.suffix
+// Writes the location, and returns how it's shown.
+fn Model.locate(edit self, prefix: Str, location: Location) -> Text {
+  @text.add(prefix)
+  name = location.name else {
+    @text.add("{location.place}")
+    return "{location.place}"
+  }
+
+  place = @names.get(name) else location.place
+  @names[name] = place
+  @text.add("{name}")
+  if place == location.place { @text.add("={place}") }
+  "{name}={place}"
 }
 
-fn Sign.rows(self, hand: Hand, dominant: Hand) -> Map<Text, Text> {
-  (gloss, other) = (@gloss, opposite(hand))
-  shape = if @has_shape { "G" } else { "({gloss.shape})" }
-  usual_place = if hand == dominant { gloss.place } else { reflected(gloss.place) }
-  place = if @spot is some(spot) { "{spot}" } else { "({usual_place})" }
-  move = if hand == dominant { gloss.move } else { reflected(gloss.move) }
+// Writes the sign, and returns the rows that it asks for.
+fn Model.sign(edit self, sign: Sign, ms: Length?) -> Map<Text, Text> {
+  (gloss, entry) = (sign.gloss.text, @dictionary.entry(sign.gloss))
+  @text.add(gloss)
+  location = sign.location.map(given => @locate("@", given))
+  @text.add(option("/shape=", sign.shape))
+  if sign.has_length { @text.add(option("/", ms)) }
+  if sign.is_weak { @text.add("/nd") }
+  @text.add(option("/move=", sign.move) + sign.count.suffix)
+
+  hand = if sign.is_weak { opposite(@lead) } else { @lead }
+  is_reflected = hand != @dominant
+  shape = sign.shape.map(given => "{given}") else "({entry.shape})"
+  place = location else inherited(entry.place.name, is_reflected)
+  move = sign.move.map(given => "{given}")
+    else entry.move.map(usual => inherited(usual.name, is_reflected))
 
   var rows = Map<Text, Text>()
-  rows["{hand} sign"] = gloss.text
+  rows["{hand} sign"] = gloss
   rows["{hand} shape"] = shape
   rows["{hand} place"] = place
-  if move != "" { rows["{hand} move"] = "({move})" }
+  if move is some(made) { rows["{hand} move"] = made }
 
-  if @count == :two or (@count == :usual and gloss.other == "mirror") {
-    rows["{other} sign"] = if @count == :two { "{gloss.text}" } else { "({gloss.text})" }
-    rows["{other} shape"] = "(~{bare(shape)})"
-    rows["{other} place"] = "(~{reflected(bare(place))})"
-    if move != "" { rows["{other} move"] = "(~{reflected(move)})" }
-  } else if @count == :usual and gloss.other == "base" {
-    rows["{other} sign"] = "({gloss.text})"
-    rows["{other} shape"] = "(B)"
-    rows["{other} place"] = place
+  other = opposite(hand)
+  if sign.count == :two or (sign.count == :usual and entry.other is :mirror) {
+    rows["{other} sign"] = if sign.count == :two { "{gloss}" } else { "({gloss})" }
+    rows["{other} shape"] = mirrored(shape)
+    rows["{other} place"] = mirrored(place)
+    if move is some(made) { rows["{other} move"] = mirrored(made) }
+  } else if sign.count == :usual and entry.other is :base(base) {
+    rows["{other} sign"] = "({gloss})"
+    rows["{other} shape"] = "({base.shape})"
+    rows["{other} place"] = base.place.map(own => inherited(own.name, is_reflected)) else place
+    if base.move is some(own) { rows["{other} move"] = inherited(own.name, is_reflected) }
   }
 
   rows
 }
 
-fn Model.step(edit self, step: Step, dominant: Hand) {
+fn Model.step(edit self, step: Step) {
   @mark(step.marks)
-  signs = [step.first, step.second].filter_map(sign => sign)
-  @text.add(
-    if signs.is_empty() { " _" } else { " " + signs.map(sign => sign.notation()).join(" & ") }
-  )
-  if step.is_quick { @text.add("/7") }
+  signs = step.signs
+  written_ms = if signs.is_empty() and @dictionary.ms is none {
+    some(step.ms else spare_ms)
+  } else if signs.is_empty() or signs.any(sign => sign.has_length) {
+    step.ms
+  } else {
+    none
+  }
 
-  length = if step.is_quick { 7 } else { signs.map(sign => sign.gloss.ms).max() else 400 }
+  length = written_ms
+    else signs.map(sign => @dictionary.length(sign.gloss)).max()
+    else @dictionary.ms
+    else panic("a pause has a length")
   var rows = Map<Text, Text>()
-  rows["length"] = if step.is_quick { "7" } else { "({length})" }
-  rows["gaze"] = if @is_gazing { "b" } else { "(front)" }
-  if not signs.is_empty() {
+  rows["length"] = if written_ms is none { "({length})" } else { "{length}" }
+  if (@gaze else @dictionary.gaze.map(usual => "({usual})")) is some(gaze) { rows["gaze"] = gaze }
+  if signs.is_empty() {
+    @text.add(" _" + option("/", written_ms))
+  } else {
     rows["gloss"] = signs.map(sign => sign.gloss.text).join(" & ")
   }
 
   var faces = copy @faces
-  if signs.any(sign => sign.gloss.face == "sad") and not faces.has("sad") { faces.push("(sad)") }
-  rows["face"] = if faces.is_empty() { "(neutral)" } else { faces.join(" & ") }
+  for face in signs.filter_map(sign => @dictionary.entry(sign.gloss).face) {
+    if not faces.has("{face}") { faces.push_unique("({face})") }
+  }
+
+  if faces.is_empty() and @dictionary.face is some(usual) { faces.push("({usual})") }
+  if not faces.is_empty() { rows["face"] = faces.join(" & ") }
 
   for hand in @held {
     for row in ["{hand} sign", "{hand} shape", "{hand} place"] {
@@ -165,8 +264,9 @@ fn Model.step(edit self, step: Step, dominant: Hand) {
   }
 
   var not_made = List<Text>()
-  for sign in signs {
-    wanted = sign.rows(if sign.is_weak { opposite(@lead) } else { @lead }, dominant)
+  for i, sign in signs {
+    @text.add(if i == 0 { " " } else { " & " })
+    wanted = @sign(sign, step.ms)
     if Hand.all.any(
       hand => wanted.has("{hand} sign") and (@held.has(hand) or rows.has("{hand} sign"))
     ) {
@@ -187,7 +287,8 @@ fn csv_at(output: Str, moment: Int) -> Map<Text, Text> {
   var rows = Map<Text, Text>()
   for line in output.lines()[1..] {
     fields = line.split(',').list()
-    [_, _, row, start, end, value, origin, _] = fields else panic("eight fields")
+    [_, _, row, start, end, detail, origin, name] = fields else panic("eight fields")
+    value = if name == "" { "{detail}" } else { "{name}={detail}" }
     if not (number(start) <= moment < number(end)) { continue }
     caption = match origin {
       "written" => "{value}"
@@ -230,20 +331,21 @@ fn chart_columns(output: Str) -> List<Column> {
 fn number(text: Str) -> Int { text.to_int() else panic("a number") }
 
 test "the chart and the CSV match the model" (
+  dictionary: Dictionary,
   first: Step,
   rest: List<Step>,
   dominant: Hand,
   width: u8,
 ) with scenarios {
-  var model = Model { lead: dominant }
-  model.step(first, dominant)
-  for step in rest { model.step(step, dominant) }
+  var model = Model { dictionary, dominant, lead: dominant }
+  model.step(first)
+  for step in rest { model.step(step) }
   example = model.text
     + "}".repeat(model.held.size)
     + "]".repeat(model.faces.size)
-    + if model.is_gazing { ">" } else { "" }
+    + if model.gaze is none { "" } else { ">" }
 
-  scenarios.run(main.main, autostart: false, files: [("dict", helpers.dictionary_text)], () => {
+  scenarios.run(main.main, autostart: false, files: [("dict", dictionary.text())], () => {
     csv = run_command("dict --dominant {dominant} --format csv", input: example)
     for column in model.columns {
       expect csv_at(csv.stdout, column.start) == column.rows
