@@ -37,6 +37,8 @@ SPEC.md gives no notation, so this program has its own. These readings need the 
 - A base hand goes to the sign's place, unless it has a `base-place=`.
 - The second hand's gloss is marked as written only if `/2h` called for that hand.
 - A repeated sign, or a repeated span of the face or gaze, has an interval for each time.
+- A hand that's released and held again at once has one interval for both holds.
+- The face starts a new interval whenever an expression starts or ends, even if others go on.
 - A location's name can't be one of the dictionary's places, or be moved to another place.
 - The dictionary's mistakes are reported a stage at a time: lists of names, the default line, signs.
 - The CSV has values exactly as they were typed, with no protection against spreadsheet formulas.

@@ -49,13 +49,14 @@ type Signs = List<Sign> where it.size <= 4
 
 // A step with no signs is a pause. The marks come before it. `ms` is what's written for a length.
 data Step { signs: Signs, ms: Length?, marks: List<Mark> }
-type Mark = swap | hold(Hand) | face(Face) | gaze(Location?)
+type Mark = swap | hold(Hand) | face(Face) | gaze(Location?) | repeat_spans
 
 // This is written where a length is needed, and none was drawn.
 const spare_ms = 400
 
-// What each row shows during one step, with the chart's marks.
-data Column { start: Int, end: Int, rows: Map<Text, Text> }
+// What each row shows during one step, with the chart's marks. In the `joined` rows, the last
+// step's interval goes on.
+data Column { start: Int, end: Int, rows: Map<Text, Text>, joined: Set<Text> }
 
 type Model {
   dictionary: Dictionary,
@@ -64,6 +65,7 @@ type Model {
   held: List<Hand> = [],
   faces: List<Text> = [],
   gaze: Text? = none,
+  had_own_face: Bool = false,  // whether the last step showed a sign's own expression
   names: Map<Name, Place> = Map(),
   text: Text = "",
   columns: List<Column> = [],
@@ -132,9 +134,16 @@ fn toggle<T: Equal + Copy>(edit items: List<T>, item: T) {
   if items.find(item) is some(at) { _ = items.remove(at) } else { items.push(item) }
 }
 
-// Each mark turns something on or off. If any holds or faces change, all of that kind are closed
-// and opened again, which leaves what's shown at each moment the same.
-fn Model.mark(edit self, marks: [Mark]) {
+// How many of the open spans can stay open, given that the latest has to be closed first.
+fn kept_spans<T: Equal>(open: [T], wanted: [T]) -> Int {
+  var kept = 0
+  while kept < min(open.size, wanted.size) and open[kept] == wanted[kept] { kept += 1 }
+  kept
+}
+
+// Writes the brackets that turn each mark on or off. Returns whether the face's spans, and the
+// gaze's, were left alone.
+fn Model.mark(edit self, marks: [Mark]) -> (Bool, Bool) {
   var held = copy @held, faces = copy @faces
   if marks.has(:swap) {
     @lead = opposite(@lead)
@@ -146,25 +155,27 @@ fn Model.mark(edit self, marks: [Mark]) {
     if mark is :face(face) { toggle(edit faces, "{face}") }
   }
 
-  if held != @held {
-    @text.add("}".repeat(@held.size))
-    for hand in held {
-      @text.add(if hand == @lead { ` {d` } else { ` {nd` })
-    }
+  kept_holds = if marks.has(:repeat_spans) { 0 } else { kept_spans(@held, held) }
+  @text.add("}".repeat(@held.size - kept_holds))
+  for hand in held[kept_holds..] {
+    @text.add(if hand == @lead { ` {d` } else { ` {nd` })
   }
 
-  if faces != @faces {
-    @text.add("]".repeat(@faces.size))
-    for face in faces { @text.add(" [{face}") }
-  }
+  kept_faces = if marks.has(:repeat_spans) { 0 } else { kept_spans(@faces, faces) }
+  @text.add("]".repeat(@faces.size - kept_faces))
+  for face in faces[kept_faces..] { @text.add(" [{face}") }
+  is_same_face = kept_faces == @faces.size and kept_faces == faces.size
 
-  if marks.first_where(mark => mark is :gaze(_)) is some(:gaze(target)) {
+  new_gaze =
+    marks.first_where(mark => mark is :gaze(target) and (target is not none or @gaze is not none))
+  if new_gaze is some(:gaze(target)) {
     if @gaze is not none { @text.add(">") }
     @gaze = target.map(location => @locate(" <", location))
   }
 
   @held = held
   @faces = faces
+  (is_same_face, new_gaze is none)
 }
 
 // Writes the location, and returns how it's shown.
@@ -222,37 +233,51 @@ fn Model.sign(edit self, sign: Sign, ms: Length?) -> Map<Text, Text> {
 }
 
 fn Model.step(edit self, step: Step) {
-  @mark(step.marks)
-  signs = step.signs
-  written_ms = if signs.is_empty() and @dictionary.ms is none {
-    some(step.ms else spare_ms)
-  } else if signs.is_empty() or signs.any(sign => sign.has_length) {
-    step.ms
-  } else {
-    none
-  }
-
+  held_before = copy @held
+  (is_same_face, is_same_gaze) = @mark(step.marks)
+  written_ms = @written_length(step)
   length = written_ms
-    else signs.map(sign => @dictionary.length(sign.gloss)).max()
+    else step.signs.map(sign => @dictionary.length(sign.gloss)).max()
     else @dictionary.ms
     else panic("a pause has a length")
-  var rows = Map<Text, Text>()
+
+  var rows = @held_rows()
+  @make_signs(step.signs, written_ms, edit rows)
   rows["length"] = if written_ms is none { "({length})" } else { "{length}" }
   if (@gaze else @dictionary.gaze.map(usual => "({usual})")) is some(gaze) { rows["gaze"] = gaze }
-  if signs.is_empty() {
-    @text.add(" _" + option("/", written_ms))
-  } else {
-    rows["gloss"] = signs.map(sign => sign.gloss.text).join(" & ")
-  }
 
   var faces = copy @faces
-  for face in signs.filter_map(sign => @dictionary.entry(sign.gloss).face) {
+  for face in step.signs.filter_map(sign => @dictionary.entry(sign.gloss).face) {
     if not faces.has("{face}") { faces.push_unique("({face})") }
   }
 
+  has_own_face = faces != @faces
   if faces.is_empty() and @dictionary.face is some(usual) { faces.push("({usual})") }
   if not faces.is_empty() { rows["face"] = faces.join(" & ") }
 
+  joined = rows.keys().filter(
+    row => not @columns.is_empty() and match row {
+      "face" => is_same_face and not has_own_face and not @had_own_face
+      "gaze" => is_same_gaze
+      else => @held.any(hand => held_before.has(hand) and row.starts_with("{hand} "))
+    }
+  )
+
+  @had_own_face = has_own_face
+  start = @columns.last()?.end else 0
+  @columns.push(Column { start, end: start + length, rows, joined: Set.of(joined) })
+}
+
+fn Model.written_length(self, step: Step) -> Length? {
+  if not step.signs.is_empty() {
+    return if step.signs.any(sign => sign.has_length) { step.ms } else { none }
+  }
+
+  if @dictionary.ms is none { step.ms else spare_ms } else { step.ms }
+}
+
+fn Model.held_rows(edit self) -> Map<Text, Text> {
+  var rows = Map<Text, Text>()
   for hand in @held {
     for row in ["{hand} sign", "{hand} shape", "{hand} place"] {
       if @columns.last() is some(last) and last.rows.get(row) is some(before) {
@@ -263,10 +288,20 @@ fn Model.step(edit self, step: Step) {
     }
   }
 
+  rows
+}
+
+// Writes the signs, or a pause, and gives each sign its hands if they're all free.
+fn Model.make_signs(edit self, signs: [Sign], ms: Length?, edit rows: Map<Text, Text>) {
+  if signs.is_empty() {
+    @text.add(" _" + option("/", ms))
+    return
+  }
+
   var not_made = List<Text>()
   for i, sign in signs {
     @text.add(if i == 0 { " " } else { " & " })
-    wanted = @sign(sign, step.ms)
+    wanted = @sign(sign, ms)
     if Hand.all.any(
       hand => wanted.has("{hand} sign") and (@held.has(hand) or rows.has("{hand} sign"))
     ) {
@@ -276,32 +311,46 @@ fn Model.step(edit self, step: Step) {
     }
   }
 
+  rows["gloss"] = signs.map(sign => sign.gloss.text).join(" & ")
   if not not_made.is_empty() { rows["not made"] = not_made.join(" & ") }
   @conflicts += not_made.size
-  start = @columns.last()?.end else 0
-  @columns.push(Column { start, end: start + length, rows })
 }
 
-// What the CSV has at one moment. Two shapes at once would show up as both, joined by &.
-fn csv_at(output: Str, moment: Int) -> Map<Text, Text> {
-  var rows = Map<Text, Text>()
-  for line in output.lines()[1..] {
-    fields = line.split(',').list()
-    [_, _, row, start, end, detail, origin, name] = fields else panic("eight fields")
-    value = if name == "" { "{detail}" } else { "{name}={detail}" }
-    if not (number(start) <= moment < number(end)) { continue }
-    caption = match origin {
-      "written" => "{value}"
-      "dictionary" => "({value})"
-      "mirrored" => "(~{value})"
-      "held" => "(={value})"
-      else => panic("an origin")
-    }
+const row_names: List<Text> = [
+  "gloss", "length", "right sign", "right shape", "right place", "right move", "left sign",
+  "left shape", "left place", "left move", "face", "gaze", "not made",
+]
 
-    rows[row] = if rows.get(row) is some(other) { "{other} & {caption}" } else { caption }
+// The example's lines in the CSV.
+fn Model.csv(self) -> List<Text> {
+  var lines = List<Text>()
+  for row in row_names {
+    for first, column in @columns {
+      captions = column.rows.get(row) else continue
+      if column.joined.has(row) { continue }
+      var last = first
+      while @columns.get(last + 1) is some(next) and next.joined.has(row) { last += 1 }
+      for caption in captions.split_text(" & ") {
+        lines.push(
+          "line 1,{@dominant},{row},{column.start},{@columns[last].end},{csv_fields(caption)}"
+        )
+      }
+    }
   }
 
-  rows
+  lines
+}
+
+fn csv_fields(caption: Str) -> Text {
+  origin = match caption.bytes {
+    ['(', '~', ..] => "mirrored"
+    ['(', '=', ..] => "held"
+    ['(', ..] => "dictionary"
+    else => "written"
+  }
+
+  (name, some(place)) = bare(caption).cut('=') else return "{bare(caption)},{origin},"
+  "{place},{origin},{name}"
 }
 
 // Reads a chart as a person would, by looking down from each time on the ruler.
@@ -313,15 +362,18 @@ fn chart_columns(output: Str) -> List<Column> {
     times = ruler.words().list()[1..].map(number)
     for i in 1..times.size {
       edge = (ruler.find_bytes(" {times[i - 1]} ") else panic("it's on the ruler")) + 1
-      var rows = Map<Text, Text>()
+      var rows = Map<Text, Text>(), joined = Set<Text>()
       for line in lines[1..] {
         if line.size <= edge + 1 { continue }
         opening = line.bytes[..edge + 1].find_last_where(b => b == '|' or b == '>') else continue
         caption = line[opening + 1..].cut('|').0.cut('>').0.trim_chars(ascii_set(" -"))
-        if caption != "" { rows[line.cut_text("  ").0] = caption }
+        if caption == "" { continue }
+        row = line.cut_text("  ").0
+        rows[row] = caption
+        if line[edge] != '|' { joined.add(row) }
       }
 
-      columns.push(Column { start: times[i - 1], end: times[i], rows })
+      columns.push(Column { start: times[i - 1], end: times[i], rows, joined })
     }
   }
 
@@ -347,12 +399,7 @@ test "the chart and the CSV match the model" (
 
   scenarios.run(main.main, autostart: false, files: [("dict", dictionary.text())], () => {
     csv = run_command("dict --dominant {dominant} --format csv", input: example)
-    for column in model.columns {
-      expect csv_at(csv.stdout, column.start) == column.rows
-      expect csv_at(csv.stdout, column.end - 1) == column.rows
-    }
-
-    expect csv_at(csv.stdout, model.columns[model.columns.size - 1].end).is_empty()
+    expect csv.stdout.lines()[1..].join("\n") == model.csv().join("\n")
     expect csv.stderr.count(" needs the ") == model.conflicts
     expect csv.stderr.contains("no shape to hold") == model.has_empty_hold
     expect csv.exit_code == if model.conflicts > 0 or model.has_empty_hold { 1 } else { 0 }
