@@ -29,7 +29,9 @@ SPEC.md gives no notation, so this program has its own. These readings need the 
 - A held hand has no movement. Holding a hand that's at rest is reported, and it stays at rest.
 - A hold stays on the same hand across `/swap`. `}` releases the latest hold.
 - Of two signs joined by `&` that need one hand, the first is made and the second is reported.
-- A sign that isn't made keeps its gloss, its length and its facial expression.
+- A sign that isn't made keeps its gloss, its length and its facial expression, and leaves its hands
+  free for a later sign of the same `&`. If neither hand is free, its message names the one that was
+  dominant at the example's start.
 - A sign that's led by the hand that wasn't dominant at the example's start gets the mirror images of
   the dictionary's places and movements. Those that were written stay as written.
 - A mirroring hand copies what the leading hand really does, including written details. `/2h` on a

@@ -49,7 +49,16 @@ type Signs = List<Sign> where it.size <= 4
 
 // A step with no signs is a pause. The marks come before it. `ms` is what's written for a length.
 data Step { signs: Signs, ms: Length?, marks: List<Mark> }
-type Mark = swap | hold(Hand) | face(Face) | gaze(Location?) | repeat_spans
+type Mark = swap | hold(Hand) | face(Face) | gaze(Location?) | repeat_spans | new_line(Gap)
+
+// What may come between two lines of an example, or between two examples.
+table Gap  | text: Str {
+  plain    | "\n"
+  windows  | "\r\n"
+  comments | " # ¿\n# ?\n"
+}
+
+data Example { has_label: Bool, dominant: Hand?, first: Step, rest: List<Step>, gap: Gap }
 
 // This is written where a length is needed, and none was drawn.
 const spare_ms = 400
@@ -60,6 +69,8 @@ data Column { start: Int, end: Int, rows: Map<Text, Text>, joined: Set<Text> }
 
 type Model {
   dictionary: Dictionary,
+  label: Text,
+  first_line: Int,
   dominant: Hand,
   lead: Hand,
   held: List<Hand> = [],
@@ -69,8 +80,35 @@ type Model {
   names: Map<Name, Place> = Map(),
   text: Text = "",
   columns: List<Column> = [],
-  conflicts: Int = 0,
-  has_empty_hold: Bool = false,
+  messages: Text = "",
+}
+
+fn Model.new(example: Example, dictionary: Dictionary, usual: Hand, first_line: Int) -> Model {
+  dominant = example.dominant else usual
+  label = if example.has_label { "año {first_line}" } else { "line {first_line}" }
+  var model = Model { dictionary, label, first_line, dominant, lead: dominant }
+  if example.has_label { model.text.add("({label})") }
+  model.text.add(option("/", example.dominant))
+  model.step(example.first)
+  for step in example.rest { model.step(step) }
+  model.text.add("}".repeat(model.held.size) + "]".repeat(model.faces.size))
+  if model.gaze is not none { model.text.add(">") }
+  model.text.add(example.gap.text)
+  model
+}
+
+// The line of the file that comes after this example.
+fn Model.next_line(self) -> Int { @first_line + @text.count("\n") }
+
+// The line and column of whatever comes after this text.
+fn position_after(text: Str, first_line: Int) -> Text {
+  last_line = text.cut_last('\n').1 else text
+  "{first_line + text.count("\n")}:{last_line.char_count() + 1}"
+}
+
+// Expects a message about the word that starts at this byte of the text.
+fn Model.report(edit self, at: Int, message: Str) {
+  @messages.add("<stdin>:{position_after(@text[..at], @first_line)}: {message}\n")
 }
 
 fn option<T: Shown>(key: Str, value: T?) -> Text { value.map(given => "{key}{given}") else "" }
@@ -151,6 +189,7 @@ fn Model.mark(edit self, marks: [Mark]) -> (Bool, Bool) {
   }
 
   for mark in marks {
+    if mark is :new_line(gap) and not @text.is_empty() { @text.add(" \\{gap.text}") }
     if mark is :hold(hand) { toggle(edit held, hand) }
     if mark is :face(face) { toggle(edit faces, "{face}") }
   }
@@ -159,6 +198,10 @@ fn Model.mark(edit self, marks: [Mark]) -> (Bool, Bool) {
   @text.add("}".repeat(@held.size - kept_holds))
   for hand in held[kept_holds..] {
     @text.add(if hand == @lead { ` {d` } else { ` {nd` })
+    if @columns.last()?.rows.get("{hand} sign") is none {
+      bracket = @text.find_last('{') else panic("it was just written")
+      @report(bracket, "the {hand} hand is at rest here, so it has no shape to hold")
+    }
   }
 
   kept_faces = if marks.has(:repeat_spans) { 0 } else { kept_spans(@faces, faces) }
@@ -276,14 +319,12 @@ fn Model.written_length(self, step: Step) -> Length? {
   if @dictionary.ms is none { step.ms else spare_ms } else { step.ms }
 }
 
-fn Model.held_rows(edit self) -> Map<Text, Text> {
+fn Model.held_rows(self) -> Map<Text, Text> {
   var rows = Map<Text, Text>()
   for hand in @held {
     for row in ["{hand} sign", "{hand} shape", "{hand} place"] {
       if @columns.last() is some(last) and last.rows.get(row) is some(before) {
         rows[row] = "(={bare(before)})"
-      } else {
-        @has_empty_hold = true
       }
     }
   }
@@ -301,10 +342,19 @@ fn Model.make_signs(edit self, signs: [Sign], ms: Length?, edit rows: Map<Text, 
   var not_made = List<Text>()
   for i, sign in signs {
     @text.add(if i == 0 { " " } else { " & " })
+    at = @text.size
     wanted = @sign(sign, ms)
-    if Hand.all.any(
+    taken = [@dominant, opposite(@dominant)].filter(
       hand => wanted.has("{hand} sign") and (@held.has(hand) or rows.has("{hand} sign"))
-    ) {
+    )
+    if taken.first() is some(hand) {
+      obstacle = match rows.get("{hand} sign") {
+        some(other) if @held.has(hand) => "still holding {bare(other)}"
+        some(other) => "making {bare(other)}"
+        none => "held at rest"
+      }
+
+      @report(at, "{sign.gloss.text} needs the {hand} hand, which is {obstacle}")
       not_made.push(sign.gloss.text)
     } else {
       for row, caption in wanted { rows[row] = caption }
@@ -313,7 +363,6 @@ fn Model.make_signs(edit self, signs: [Sign], ms: Length?, edit rows: Map<Text, 
 
   rows["gloss"] = signs.map(sign => sign.gloss.text).join(" & ")
   if not not_made.is_empty() { rows["not made"] = not_made.join(" & ") }
-  @conflicts += not_made.size
 }
 
 const row_names: List<Text> = [
@@ -322,8 +371,8 @@ const row_names: List<Text> = [
 ]
 
 // The example's lines in the CSV.
-fn Model.csv(self) -> List<Text> {
-  var lines = List<Text>()
+fn Model.csv(self) -> Text {
+  var lines = ""
   for row in row_names {
     for first, column in @columns {
       captions = column.rows.get(row) else continue
@@ -331,8 +380,8 @@ fn Model.csv(self) -> List<Text> {
       var last = first
       while @columns.get(last + 1) is some(next) and next.joined.has(row) { last += 1 }
       for caption in captions.split_text(" & ") {
-        lines.push(
-          "line 1,{@dominant},{row},{column.start},{@columns[last].end},{csv_fields(caption)}"
+        lines.add(
+          "{@label},{@dominant},{row},{column.start},{@columns[last].end},{csv_fields(caption)}\n"
         )
       }
     }
@@ -382,29 +431,35 @@ fn chart_columns(output: Str) -> List<Column> {
 
 fn number(text: Str) -> Int { text.to_int() else panic("a number") }
 
-test "the chart and the CSV match the model" (
+type Examples = List<Example> where 1 <= it.size <= 3
+
+test "the chart, the CSV and the messages match the model" (
   dictionary: Dictionary,
-  first: Step,
-  rest: List<Step>,
-  dominant: Hand,
+  examples: Examples,
+  usual: Hand,
   width: u8,
 ) with scenarios {
-  var model = Model { dictionary, dominant, lead: dominant }
-  model.step(first)
-  for step in rest { model.step(step) }
-  example = model.text
-    + "}".repeat(model.held.size)
-    + "]".repeat(model.faces.size)
-    + if model.gaze is none { "" } else { ">" }
+  var models = List<Model>()
+  for example in examples {
+    models.push(Model(example, dictionary, usual, models.last()?.next_line() else 1))
+  }
+
+  input = models.map(model => model.text).join("")
+  messages = models.map(model => model.messages).join("")
+  exit_code = if messages.is_empty() { 0 } else { 1 }
 
   scenarios.run(main.main, autostart: false, files: [("dict", dictionary.text())], () => {
-    csv = run_command("dict --dominant {dominant} --format csv", input: example)
-    expect csv.stdout.lines()[1..].join("\n") == model.csv().join("\n")
-    expect csv.stderr.count(" needs the ") == model.conflicts
-    expect csv.stderr.contains("no shape to hold") == model.has_empty_hold
-    expect csv.exit_code == if model.conflicts > 0 or model.has_empty_hold { 1 } else { 0 }
+    csv = run_command("dict --dominant {usual} --format csv", input: input)
+    expect csv.stdout.cut('\n').1 == models.map(model => model.csv()).join("")
+    expect csv.stderr == messages and csv.exit_code == exit_code
 
-    chart = run_command("dict --dominant {dominant} --width {Int(width) + 1}", input: example)
-    expect chart_columns(chart.stdout) == model.columns
+    chart = run_command("dict --dominant {usual} --width {Int(width) + 1}", input: input)
+    expect chart.stderr == messages and chart.exit_code == exit_code
+    sheets = chart.stdout.split_text("\n(").list()[1..]
+    expect sheets.size == models.size
+    for i, model in models {
+      expect sheets[i].starts_with("{model.label}) {model.dominant} hand dominant\n")
+      expect chart_columns(sheets[i]) == model.columns
+    }
   })
 }
