@@ -42,5 +42,7 @@ SPEC.md gives no notation, so this program has its own. These readings need the 
 - A hand that's released and held again at once has one interval for both holds.
 - The face starts a new interval whenever an expression starts or ends, even if others go on.
 - A location's name can't be one of the dictionary's places, or be moved to another place.
+- An example with a mistake in its label or brackets gets one message. Otherwise each sign, pause or
+  group joined by `&` gets one for its first mistake.
 - The dictionary's mistakes are reported a stage at a time: lists of names, the default line, signs.
 - The CSV has values exactly as they were typed, with no protection against spreadsheet formulas.

@@ -15,7 +15,7 @@ type Other = unused | mirror | base(Base)
 data Base { shape: Shape, place: Place?, move: Move? }
 
 // It has an entry for each Gloss. The rest are its defaults.
-data Dictionary { entries: [Entry; 3], ms: Length?, face: Face?, gaze: Place? }
+pub type Dictionary { entries: [Entry; 3], ms: Length?, face: Face?, gaze: Place? }
 
 table Gloss | text: Str {
   me        | "ME"
@@ -29,7 +29,7 @@ table Count | suffix: Str {
   two       | "/2h"
 }
 
-type Hand = left | right
+pub type Hand = left | right
 
 // If the example has already given the name, it stands for the place that it was given then.
 data Location { place: Place, name: Name? }
@@ -58,7 +58,7 @@ table Gap  | text: Str {
   comments | " # ¿\n# ?\n"
 }
 
-data Example { has_label: Bool, dominant: Hand?, first: Step, rest: List<Step>, gap: Gap }
+pub type Example { has_label: Bool, dominant: Hand?, first: Step, rest: List<Step>, gap: Gap }
 
 // This is written where a length is needed, and none was drawn.
 const spare_ms = 400
@@ -67,10 +67,10 @@ const spare_ms = 400
 // step's interval goes on.
 data Column { start: Int, end: Int, rows: Map<Text, Text>, joined: Set<Text> }
 
-type Model {
+pub type Model {
   dictionary: Dictionary,
   label: Text,
-  first_line: Int,
+  pub readonly first_line: Int,
   dominant: Hand,
   lead: Hand,
   held: List<Hand> = [],
@@ -78,12 +78,12 @@ type Model {
   gaze: Text? = none,
   had_own_face: Bool = false,  // whether the last step showed a sign's own expression
   names: Map<Name, Place> = Map(),
-  text: Text = "",
+  pub readonly text: Text = "",
   columns: List<Column> = [],
-  messages: Text = "",
+  pub readonly messages: Text = "",
 }
 
-fn Model.new(example: Example, dictionary: Dictionary, usual: Hand, first_line: Int) -> Model {
+pub fn Model.new(example: Example, dictionary: Dictionary, usual: Hand, first_line: Int) -> Model {
   dominant = example.dominant else usual
   label = if example.has_label { "año {first_line}" } else { "line {first_line}" }
   var model = Model { dictionary, label, first_line, dominant, lead: dominant }
@@ -98,10 +98,10 @@ fn Model.new(example: Example, dictionary: Dictionary, usual: Hand, first_line: 
 }
 
 // The line of the file that comes after this example.
-fn Model.next_line(self) -> Int { @first_line + @text.count("\n") }
+pub fn Model.next_line(self) -> Int { @first_line + @text.count("\n") }
 
 // The line and column of whatever comes after this text.
-fn position_after(text: Str, first_line: Int) -> Text {
+pub fn position_after(text: Str, first_line: Int) -> Text {
   last_line = text.cut_last('\n').1 else text
   "{first_line + text.count("\n")}:{last_line.char_count() + 1}"
 }
@@ -113,7 +113,7 @@ fn Model.report(edit self, at: Int, message: Str) {
 
 fn option<T: Shown>(key: Str, value: T?) -> Text { value.map(given => "{key}{given}") else "" }
 
-fn Dictionary.text(self) -> Text {
+pub fn Dictionary.text(self) -> Text {
   var text = "shapes flat fist hook\nplaces chest ipsi/contra\n"
   for gloss in Gloss.all {
     entry = @entry(gloss)
@@ -371,7 +371,7 @@ const row_names: List<Text> = [
 ]
 
 // The example's lines in the CSV.
-fn Model.csv(self) -> Text {
+pub fn Model.csv(self) -> Text {
   var lines = ""
   for row in row_names {
     for first, column in @columns {

@@ -16,7 +16,14 @@ pub fn resolve(steps: [Step], lexicon: Dictionary) -> List<Beat> fails Mistakes 
 
   var beats = List<Beat>(), problems = Set<Problem>(), locations = Locations.new()
   for step in steps {
-    beats.push(beat(step, lexicon, edit locations)) catch problem { problems.add(problem) }
+    beats.push(beat(step, lexicon, edit locations)) catch problem {
+      problems.add(problem)
+
+      // A sign after the mistake may name a location. Later steps that use the name aren't wrong.
+      for word in step.signs {
+        _ = signs.parse(word, step.lead, lexicon, edit locations) catch _ {}
+      }
+    }
   }
 
   if not problems.is_empty() { fail Mistakes { problems: problems.keys() } }

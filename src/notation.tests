@@ -56,3 +56,9 @@ test "a name stands for one place, from where it's given" {
   expect mistakes("ME@ana ME@ana=a").starts_with("1:4 'ana' isn't among")
   expect mistakes("CAT@ana=a ME@ana") == "1:1 CAT isn't in the dictionary"
 }
+
+test "a name isn't lost to a mistake earlier in its step" {
+  expect mistakes("CAT & ME@ana=a ME@ana") == "1:1 CAT isn't in the dictionary"
+  expect mistakes("_ & ME@ana=a ME@ana") == "1:1 a pause can't be joined to anything"
+  expect mistakes("<x=moon ME@ana=a> ME@ana") == "1:4 'moon' isn't among the dictionary's places"
+}

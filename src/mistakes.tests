@@ -1,0 +1,182 @@
+// Damages the model's examples, and checks that each mistake is reported where it is, that nothing
+// is guessed in its place, and that the other examples are unchanged.
+import server/scenarios { CommandResult, run_command }
+import ./main
+import ./model { Dictionary, Example, Model, position_after }
+
+// Three examples in a row. The middle one gets damaged.
+data Draft { dictionary: Dictionary, examples: [Example; 3] }
+data File { dictionary: Text, above: Model, middle: Model, below: Model }
+
+fn Draft.file(self) -> File {
+  above = Model(@examples[0], @dictionary, :right, 1)
+  middle = Model(@examples[1], @dictionary, :right, above.next_line())
+  below = Model(@examples[2], @dictionary, :right, middle.next_line() + 1)
+  File { dictionary: @dictionary.text(), above, middle, below }
+}
+
+fn run_csv(dictionary: Str, examples: Str) -> CommandResult {
+  var output = CommandResult {}
+  scenarios.run(main.main, autostart: false, files: [("dict", dictionary)], () => {
+    output = run_command("dict --format csv", input: examples)
+  })
+
+  output
+}
+
+// Runs the file with this text in the middle, and returns the intervals and messages that are due
+// to it. The blank line keeps a stray backslash from joining it to the next example.
+fn File.run_with(self, damaged: Str) -> (Text, List<Text>) {
+  output = run_csv(@dictionary, "{@above.text}{damaged}\n{@below.text}")
+  expect output.exit_code == if output.stderr.is_empty() { 0 } else { 1 }
+
+  intervals = between(output.stdout.cut('\n').1 else "", @above.csv(), @below.csv())
+  messages = between(output.stderr, @above.messages, @below.messages)
+  (intervals, messages.lines().map(line => "{line.trim_prefix("<stdin>:")}"))
+}
+
+fn between(text: Str, first: Str, last: Str) -> Text {
+  expect text.starts_with(first) and text[first.size..].ends_with(last)
+  text[first.size..text.size - last.size]
+}
+
+fn File.position(self, at: Int) -> Text { position_after(@middle.text[..at], @middle.first_line) }
+
+// A name, a keyword or a number, and the text on each side of it.
+data Token { before: Text, text: Text, after: Text }
+
+fn Token.replaced(self, typo: Str) -> Text { "{@before}{typo}{@after}" }
+
+const token_bytes = ascii_set_where(c => c is 'a'..='z' | 'A'..='Z' | '0'..='9' | '-' | '#')
+
+// Leaves out a label and a comment's #, which can't be misspelled.
+fn tokens(text: Str) -> List<Token> {
+  var found = List<Token>(), at = text.find(')') else 0
+  while at < text.size {
+    end = text.bytes.skip(at, token_bytes)
+    if end > at and text[at..end] != "#" {
+      found.push(Token { before: text[..at], text: text[at..end], after: text[end..] })
+    }
+
+    at = end + 1
+  }
+
+  found
+}
+
+fn choose<T: Copy>(items: [T], choice: u16) -> T? {
+  if items.is_empty() { none } else { items[Int(choice) % items.size] }
+}
+
+// None of these is a gloss, a listed name, a keyword or a length.
+table Typo  | text: Str             | is_name: Bool {
+  unknown   | "ñu"                  | true
+  zero      | "0"                   | true
+  too_large | "9223372036854775808" | true
+  reserved  | "a|b"                 | false
+  control   | "a\u{1b}"             | false
+}
+
+test "a misspelling is reported where it is" (draft: Draft, choice: u16, typo: Typo)
+    with scenarios {
+  file = draft.file()
+  token = choose(tokens(file.middle.text), choice) else return
+
+  // A location may be given any name.
+  if typo.is_name and token.names_location(token.text) { return }
+
+  (intervals, messages) = file.run_with(token.replaced(typo.text))
+  at = token.before.size - if token.text is "swap" | "left" | "right" { "/".size } else { 0 }
+  elsewhere = messages.filter(message => not message.starts_with("{file.position(at)}: "))
+  expect intervals == ""
+  expect messages.size == elsewhere.size + 1
+
+  // Nothing else is reported, except the uses of a name that this word should have given.
+  for message in elsewhere {
+    expect message.ends_with("hasn't been named in this example")
+    expect message.split('\'').get(1) is some(name) and token.names_location(name)
+  }
+}
+
+// The token is on one side or the other of name=place.
+fn Token.names_location(self, name: Str) -> Bool {
+  name is "home" | "school"
+    and ((@text == name and @after.starts_with("=")) or @before.ends_with("{name}="))
+}
+
+// None of these can come just before a sign or a pause that starts a step.
+table Stray     | text: Str {
+  parenthesis   | ")"
+  backslash     | "\\"
+  ending        | "/nd"
+  empty_face    | "[x]"
+  nameless_gaze | "<>"
+  nameless_hold | `{}`
+}
+
+test "a stray mark is reported where it is" (draft: Draft, choice: u16, stray: Stray)
+    with scenarios {
+  file = draft.file()
+  glosses = tokens(file.middle.text)
+    .filter(token => token.text is "ME" | "HOUSE" | "#BANK" and not token.before.ends_with("& "))
+  gloss = choose(glosses, choice) else return
+
+  (intervals, messages) = file.run_with(gloss.replaced("{stray.text} {gloss.text}"))
+  expect intervals == ""
+  expect messages.size == 1 and messages[0].starts_with("{file.position(gloss.before.size)}: ")
+}
+
+table Bracket | opening: Ascii | closing: Ascii {
+  hold        | '{'            | '}'
+  face        | '['            | ']'
+  gaze        | '<'            | '>'
+}
+
+test "a bracket that's left open is reported where it opened" (draft: Draft, bracket: Bracket)
+    with scenarios {
+  file = draft.file()
+  text = file.middle.text
+  closing = text.find_last(bracket.closing) else return
+
+  var opening = closing, depth = 1
+  while depth > 0 {
+    opening -= 1
+    if text[opening] == bracket.closing { depth += 1 }
+    if text[opening] == bracket.opening { depth -= 1 }
+  }
+
+  (intervals, messages) = file.run_with(text[..closing] + text[closing + 1..])
+  expect intervals == ""
+  expect messages == ["{file.position(opening)}: this '{Char(bracket.opening)}' is never closed"]
+}
+
+const keys = "[]<>\{}()&\\@/=~|#_ 09dé\u{301}\t\r\","
+
+// A slip of one key may leave a good example, so this can't say which message is due.
+test "a slip of one key stays inside its example" (
+  draft: Draft,
+  choice: u16,
+  is_deleted: Bool,
+  key: u16?,
+) with scenarios {
+  file = draft.file()
+  chars = file.middle.text.char_list()
+  at = Int(choice) % chars.size
+
+  var damaged = ""
+  for i, c in chars {
+    if i == at and key is some(pressed) and choose(keys.char_list(), pressed) is some(extra) {
+      damaged.push_char(extra)
+    }
+
+    if i != at or not is_deleted or c == '\n' { damaged.push_char(c) }
+  }
+
+  (intervals, messages) = file.run_with(damaged)
+  is_comment = damaged.trim_start().starts_with("#")
+  expect intervals != "" or not messages.is_empty() or is_comment
+  for message in messages {
+    expect message.cut(':').0.to_int() is some(line)
+      and file.middle.first_line <= line < file.middle.next_line()
+  }
+}
