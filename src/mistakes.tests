@@ -1,5 +1,5 @@
-// Damages the model's examples, and checks that each mistake is reported where it is, that nothing
-// is guessed in its place, and that the other examples are unchanged.
+// Damages the model's examples and dictionaries, and checks that each mistake is reported where it
+// is, that nothing is guessed in its place, and that the other examples are unchanged.
 import server/scenarios { CommandResult, run_command }
 import ./main
 import ./model { Dictionary, Example, Model, position_after }
@@ -179,4 +179,43 @@ test "a slip of one key stays inside its example" (
     expect message.cut(':').0.to_int() is some(line)
       and file.middle.first_line <= line < file.middle.next_line()
   }
+}
+
+// The dictionary has to stop the run, with one message, about what comes after `before`.
+fn expect_refusal(damaged: Str, before: Str) {
+  output = run_csv(damaged, "ME")
+  expect output.exit_code == 2 and output.stdout == ""
+  expect output.stderr.lines().size == 1
+  expect output.stderr.starts_with("dict:{position_after(before, 1)}: ")
+}
+
+test "a misspelling in the dictionary is reported where it is" (
+  dictionary: Dictionary,
+  choice: u16,
+  typo: Typo,
+) with scenarios {
+  token = choose(tokens(dictionary.text()), choice) else panic("a dictionary has words")
+
+  // A gloss or a listed name may be spelled in any way.
+  line = token.before.cut_last('\n').1 else token.before
+  is_new_name = line == "sign " or line.cut(' ').0 is "shapes" | "places" | "moves" | "faces"
+  if typo.is_name and is_new_name { return }
+
+  expect_refusal(token.replaced(typo.text), token.before)
+}
+
+test "a line that's repeated in the dictionary is reported" (dictionary: Dictionary, choice: u16)
+    with scenarios {
+  text = dictionary.text()
+  line = choose(text.lines(), choice) else panic("a dictionary has lines")
+  keyword = line.cut(' ').0
+  expect_refusal(text + line, if keyword == "default" { text } else { "{text}{keyword} " })
+}
+
+test "a setting that's repeated in the dictionary is reported" (dictionary: Dictionary, choice: u16)
+    with scenarios {
+  values = tokens(dictionary.text()).filter(token => token.before.ends_with("="))
+  value = choose(values, choice) else panic("a sign has a shape")
+  key = value.before.cut_last(' ').1 else panic("a setting comes after a keyword")
+  expect_refusal(value.replaced("{value.text} {key}{value.text}"), "{value.before}{value.text} ")
 }
