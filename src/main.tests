@@ -132,6 +132,14 @@ test "an example with a mistake is reported, and the others are printed" with sc
   })
 }
 
+test "an example with a mistake doesn't lose its label to a later one" with scenarios {
+  with_tool(() => {
+    output = run_csv("(1) ME {each("CAT", "]")}\n(1) BIRD")
+    expect output.stderr.ends_with("<stdin>:2:1: the label (1) is already used\n")
+    expect tier(output, "gloss") == ""
+  })
+}
+
 test "input that can't be used stops the run" with scenarios {
   with_tool(() => {
     write_file("bad", "sign ME")

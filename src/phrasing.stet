@@ -180,7 +180,7 @@ fn split_side(words: [Word]) -> (Side?, [Word]) {
 }
 
 // An example may begin with a label such as (1a). If it doesn't, it's known by its line.
-fn split_label(words: [Word]) -> (Text, [Word]) {
+pub fn split_label(words: [Word]) -> (Text, [Word]) {
   require not words.is_empty()
 
   first = words[0]

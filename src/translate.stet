@@ -3,11 +3,12 @@ import ./dictionary { Dictionary }
 import ./hands { Conflict, Outcome, is_reported }
 import ./notation
 import ./phrasing
+import ./phrasing { Phrase }
 import ./rows
 import ./rows { Sheet, shown, shows_hand }
 import ./score
 import ./score { Beat, Detail, Hands, Role, Side, Sign }
-import ./source { Mistakes, Position, Problem }
+import ./source { Mistakes, Position, Problem, Word }
 import ./timeline
 import ./timeline { are_outcomes, is_timed }
 
@@ -28,18 +29,11 @@ pub fn each_example<E>(
 
   var problems = List<Problem>(), labels = Set<Text>()
   for words in phrasing.split_examples(text) {
-    phrase = phrasing.parse(words) catch problem {
+    phrase = parse_with_new_label(words, edit labels) catch problem {
       problems.push(problem)
       continue
     }
 
-    // Only its label tells one example's intervals from another's.
-    if labels.has(phrase.label) {
-      problems.push(words[0].problem("the label ({phrase.label}) is already used"))
-      continue
-    }
-
-    labels.add(phrase.label)
     beats = notation.resolve(phrase.steps, lexicon) catch Mistakes(found) {
       problems.extend(found.problems)
       continue
@@ -59,6 +53,15 @@ pub fn each_example<E>(
   }
 
   problems
+}
+
+// Only its label tells one example's intervals from another's. An example keeps its label even if
+// it has a mistake, or a later one would be printed in its place.
+fn parse_with_new_label(words: [Word], edit labels: Set<Text>) -> Phrase {
+  (label, _) = phrasing.split_label(words)
+  if labels.has(label) { fail words[0].problem("the label ({label}) is already used") }
+  labels.add(label)
+  phrasing.parse(words)
 }
 
 // All that its author is told about an example that could be read.
