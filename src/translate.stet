@@ -117,6 +117,24 @@ fn lay_out(label: Str, beats: [Beat], dominant: Side) -> Translation {
     }
   }
 
+  // Signs that come one at a time, with no hand held, are never reported.
+  claim if succeeds
+      and beats.all(beat => beat.signs.size <= 1 and not any hand: Role { beat.is_held(hand) }) {
+    result.problems.is_empty()
+  }
+
+  // A hand that isn't held, and that no sign needs, is shown at rest.
+  claim if succeeds {
+    every i, beat in beats {
+      every side: Side {
+        every moment in result.sheet.times[i]..result.sheet.times[i + 1] {
+          is_wanted(beat, role_of(side, dominant))
+            or shows_hand(result.sheet.rows, side, moment, none)
+        }
+      }
+    }
+  }
+
   expanded = timeline.expand(beats)
   named_rows = rows.of(beats, expanded, dominant)
 
@@ -135,6 +153,10 @@ fn lay_out(label: Str, beats: [Beat], dominant: Side) -> Translation {
 
 spec fn role_of(side: Side, dominant: Side) -> Role {
   if side == dominant { :dominant } else { :non_dominant }
+}
+
+spec fn is_wanted(beat: Beat, hand: Role) -> Bool {
+  beat.is_held(hand) or beat.signs.any(sign => sign.needs(hand))
 }
 
 spec fn shows_no_change(sheet: Sheet, side: Side, before: Int, now: Int) -> Bool {
