@@ -7,6 +7,7 @@ import printf
 import ./chart
 import ./dictionary
 import ./export
+import ./layout
 import ./score { Side }
 import ./source { Mistakes, Problem }
 import ./translate
@@ -69,7 +70,7 @@ fn report(file_name: Str, problems: [Problem]) {
 
 fn main() -> u8 {
   // A run in which a sign or a hold had a problem never exits with 0.
-  claim every translate.lay_out(_, _, _) returned translation {
+  claim every layout.lay_out(_, _, _) returned translation {
     translation.problems.is_empty() or result != 0
   }
 

@@ -1,0 +1,122 @@
+// Takes one example from its beats to the named rows and the messages that its author sees.
+import ./messages { hand_problems, has_problem_at, is_plain }
+import ./rows
+import ./rows { Sheet, shown, shows_hand }
+import ./score { Beat, Detail, Role, Side, Sign }
+import ./source { Problem }
+import ./timeline
+import ./timeline { is_timed }
+
+// All that its author is told about an example that could be read.
+pub data Translation { sheet: Sheet, problems: List<Problem> }
+
+// These claims are the rules of SPEC.md about the hands, stated for what the author sees.
+pub fn lay_out(label: Str, beats: [Beat], dominant: Side) -> Translation {
+  claim fails == (beats.sum(beat => beat.length) > Int.max_value())
+  claim if succeeds {
+    result.sheet.dominant == dominant and is_timed(beats, result.sheet.times)
+  }
+
+  // A hand never has two shapes.
+  claim if succeeds {
+    every side: Side {
+      every moment: Int { shown(result.sheet.rows, "{side} shape", moment).size <= 1 }
+    }
+  }
+
+  // A held hand is shown as it was a millisecond before the beat.
+  claim if succeeds {
+    every i, beat in beats {
+      every side: Side {
+        every moment in result.sheet.times[i]..result.sheet.times[i + 1] {
+          if beat.is_held(role_of(side, dominant)) {
+            shows_no_change(result.sheet, side, result.sheet.times[i] - 1, moment)
+          }
+        }
+      }
+    }
+  }
+
+  // No sign is lost in silence. It's shown for its whole beat, or has a message at its position.
+  claim if succeeds {
+    every i, beat in beats {
+      every sign in beat.signs {
+        has_problem_at(result.problems, sign.position)
+          or every moment in result.sheet.times[i]..result.sheet.times[i + 1] {
+            shows_sign(result.sheet, moment, sign)
+          }
+      }
+    }
+  }
+
+  // A sign that needs a held hand has a message at its position.
+  claim if succeeds {
+    every beat in beats {
+      every sign in beat.signs {
+        if any hand: Role { sign.needs(hand) and beat.is_held(hand) } {
+          has_problem_at(result.problems, sign.position)
+        }
+      }
+    }
+  }
+
+  // Signs that come one at a time, with no hand held, are never reported.
+  claim if succeeds and beats.all(beat => is_plain(beat)) { result.problems.is_empty() }
+
+  // A hand that isn't held, and that no sign needs, is shown at rest.
+  claim if succeeds {
+    every i, beat in beats {
+      every side: Side {
+        every moment in result.sheet.times[i]..result.sheet.times[i + 1] {
+          is_wanted(beat, role_of(side, dominant))
+            or shows_hand(result.sheet.rows, side, moment, none)
+        }
+      }
+    }
+  }
+
+  expanded = timeline.expand(beats)
+  named_rows = rows.of(beats, expanded, dominant)
+
+  // This carries what's known of the tiers over to the rows.
+  prove every side: Side {
+    every moment: Int {
+      shows_hand(named_rows, side, moment, expanded.hands.of(role_of(side, dominant)).at(moment))
+    }
+  }
+
+  Translation {
+    sheet: Sheet { label, dominant, times: expanded.times, rows: named_rows },
+    problems: hand_problems(beats, expanded.outcomes, dominant),
+  }
+}
+
+spec fn role_of(side: Side, dominant: Side) -> Role {
+  if side == dominant { :dominant } else { :non_dominant }
+}
+
+spec fn is_wanted(beat: Beat, hand: Role) -> Bool {
+  beat.is_held(hand) or beat.signs.any(sign => sign.needs(hand))
+}
+
+spec fn shows_no_change(sheet: Sheet, side: Side, before: Int, now: Int) -> Bool {
+  is_held_over(shown(sheet.rows, "{side} shape", before), shown(sheet.rows, "{side} shape", now))
+    and is_held_over(
+      shown(sheet.rows, "{side} place", before),
+      shown(sheet.rows, "{side} place", now),
+    )
+    and shown(sheet.rows, "{side} move", now).is_empty()
+}
+
+spec fn is_held_over(before: [Detail], now: [Detail]) -> Bool {
+  now.size == before.size
+    and every i, detail in now { detail.value == before[i].value and detail.origin == :held }
+}
+
+spec fn shows_sign(sheet: Sheet, moment: Int, sign: Sign) -> Bool {
+  every side: Side {
+    if sign.postures.of(role_of(side, sheet.dominant)) is some(posture) {
+      shows_hand(sheet.rows, side, moment, posture)
+    }
+  }
+}
