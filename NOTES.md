@@ -23,7 +23,10 @@ SPEC.md gives no notation, so this program has its own. These readings need the 
 ## Other rules
 - Names are compared exactly, with their capitals and accents, however an accent was typed. They
   can't contain spaces, control characters or any of `[ ] < > { } ( ) & \ @ / = ~ |`.
-- A label can be used once in a file. An example with no label is called `line N`.
+- A label can be used once in a file, even by an example that has a mistake. An example with no label
+  is called `line N`.
+- A line ends at LF or CR LF, and a CR by itself is a space. A column counts characters, and `Á` is
+  one however it was typed.
 - A blank line ends an example even after a `\`. A line with only a comment doesn't.
 - Every bracket has to be closed in its example, and cover at least one sign or pause.
 - A held hand has no movement. Holding a hand that's at rest is reported, and it stays at rest.

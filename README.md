@@ -87,21 +87,46 @@ The exit code is 1 if an example was reported, 2 if the options, a file or the d
 used, and 3 if the output couldn't be written.
 
 ## What's proved, and what's tested
-Once an example has been read into signs, lengths and holds, these are proved for every example:
-- A hand's tier never has two intervals at one moment, so a hand never has two shapes.
-- At every moment of a hold that follows a sign or a pause, the hand has the shape and place that it
-  had just before, and no movement.
-- Every sign is either made in full, for its whole length and by hands that aren't held, or listed as
-  a conflict. It's only listed if it needs a hand that's held, or that an earlier sign of the same `&`
-  asks for.
+**The hands and the times.** Once an example has been read into signs, lengths and holds, these are
+proved of its rows and messages:
+- No row has two intervals at one moment, and a hand never has two shapes.
+- At every moment of a hold, the hand has the sign, shape and place that it had just before, marked as
+  held, and no movement. A hand that was at rest stays so, and the hold gets a message at its bracket.
+- A sign gets a message at its line and column, and goes in the `not made` row, just when it needs a
+  hand that's held or is making an earlier sign of the same `&`. Neither hand makes it. Every other
+  sign is shown in full, for its whole length.
+- A run with either kind of message never exits with 0.
+- A hand that isn't held and isn't making a sign is at rest.
 - The first sign starts at 0, and each sign or pause lasts for its length and ends as the next starts.
-- The rows for a left-handed signer are those for a right-handed one with the hands' intervals
-  exchanged. No time changes, and nor does any other row.
+  Its gloss, length, expressions and gaze are shown for all of that time.
+- The dominant hand is shown under the dominant side's name. The rows for a left-handed signer are
+  those for a right-handed one with the hands' intervals exchanged. No time changes, and nor does any
+  other row.
+
+**Written and inherited.** Once the brackets have been matched and a sign's endings have been read,
+these are proved:
 - The leading hand of a sign gets the shape, place and movement that were written for it, and the
-  sign has none that's marked as written but wasn't.
+  sign has none that's marked as written but wasn't. The second hand's gloss is marked as written
+  just when an ending called for that hand.
+- A written length wins, and is marked as written. Otherwise the length is the slowest sign's, or the
+  default for a pause, and is marked as the dictionary's.
+- The expressions that are marked as written are just those of the brackets around the sign. The
+  others are the signs' own, or the default if there would be none.
+- Inside `< >` the gaze is on the written place, and marked as written. Elsewhere it's the default.
 - A location's name keeps its place once it's given.
 
-The rest is only tested: reading the dictionary and the notation (including brackets and `/swap`),
-mirroring, the face and the gaze, which side is called right, the messages, and printing the chart
-and the CSV. Besides tests of single cases, generated examples are run through the whole program and
-compared with a separate model.
+**Where the proofs stop.** They don't cover reading the dictionary, splitting an example into words
+and endings, matching brackets, labels, `/swap`, choosing between `/left`, `/right` and `--dominant`,
+or what a mirroring or base hand does. They're proved a stage at a time, and don't all cover the code
+that hands one stage's result to the next. They say what a row has at each moment, and not where its
+intervals are joined or split. They end before the wording of a message, and before the text of the
+chart, the CSV and standard error.
+
+**Those are only tested,** by single cases and in two more ways:
+- A separate model writes dictionaries and files of examples. The whole program has to give its CSV,
+  messages and exit code exactly, and a chart that reads back as the same intervals.
+- Those files are damaged by misspellings, stray marks, open brackets, and repeated lines or settings
+  in the dictionary. Each mistake has to be reported at its line and column. A damaged example has to
+  print nothing and leave the others unchanged, and a damaged dictionary has to stop the run.
+
+None of these rules is left to a check at run time. It's only tested that the program doesn't crash.
