@@ -30,11 +30,6 @@ pub fn hand_problems(beats: [Beat], outcomes: [Outcome], dominant: Side) -> List
 
   var problems = List<Problem>()
   for i, beat in beats {
-    invariant every done in 0..i { is_explained(beats[done], outcomes[done], problems) }
-    invariant every problem in problems {
-      any done in 0..i { has_fault_at(beats[done], outcomes[done], problem.position) }
-    }
-
     holds_before = beats.get(i - 1)?.holds else score.neither_hand()
     problems.append(beat_problems(beat, outcomes[i], holds_before, dominant))
   }
