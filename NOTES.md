@@ -27,6 +27,7 @@ SPEC.md gives no notation, so this program has its own. These readings need the 
   is called `line N`.
 - A line ends at LF or CR LF, and a CR by itself is a space. A column counts characters, and `Á` is
   one however it was typed.
+- A bracket, `&` or `\` beside a `#` counts as a space, so `#(1) YO` is a comment.
 - A blank line ends an example even after a `\`. A line with only a comment doesn't.
 - Every bracket has to be closed in its example, and cover at least one sign or pause.
 - A held hand has no movement. Holding a hand that's at rest is reported, and it stays at rest.

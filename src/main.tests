@@ -140,6 +140,12 @@ test "an example with a mistake doesn't lose its label to a later one" with scen
   })
 }
 
+test "a line with no words, or only a comment, isn't an example" with scenarios {
+  with_tool(() => {
+    expect run_csv(each(" \r\n", " \\\n", "#(1) ME\n")) == CommandResult { stdout: export.header }
+  })
+}
+
 test "input that can't be used stops the run" with scenarios {
   with_tool(() => {
     write_file("bad", "sign ME")

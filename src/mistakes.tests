@@ -173,8 +173,11 @@ test "a slip of one key stays inside its example" (
   }
 
   (intervals, messages) = file.run_with(damaged)
-  is_comment = damaged.trim_start().starts_with("#")
-  expect intervals != "" or not messages.is_empty() or is_comment
+
+  // It's printed or reported, unless the slip erased its only word, or made it a comment.
+  rest = damaged.trim_start().trim_prefix("\\").trim_start()
+  is_gone = rest == "" or (rest.starts_with("#") and not rest.starts_with("#BANK"))
+  expect intervals != "" or not messages.is_empty() or is_gone
   for message in messages {
     expect message.cut(':').0.to_int() is some(line)
       and file.middle.first_line <= line < file.middle.next_line()
