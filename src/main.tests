@@ -146,6 +146,17 @@ test "a line with no words, or only a comment, isn't an example" with scenarios 
   })
 }
 
+test "a CR by itself ends a comment, an example and a line of the dictionary" with scenarios {
+  with_tool(() => {
+    expected = run_csv("# Ana\nME\nBIRD\n")
+    expect tier(expected, "gloss") == "0,200,ME,written 0,300,BIRD,written"
+    expect run_csv("# Ana\rME\rBIRD\r") == expected
+
+    write_file("dict", helpers.dictionary_text.replace("\n", "\r"))
+    expect run_csv("\rME\rBIRD") == expected
+  })
+}
+
 test "input that can't be used stops the run" with scenarios {
   with_tool(() => {
     write_file("bad", "sign ME")
