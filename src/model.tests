@@ -431,6 +431,24 @@ fn chart_columns(output: Str) -> List<Column> {
 
 fn number(text: Str) -> Int { text.to_int() else panic("a number") }
 
+// Every way to end a line in Unicode, and the doubled CR that some programs write on Windows.
+table Newline         | text: Str {
+  unix                | "\n"
+  windows             | "\r\n"
+  doubled             | "\r\r\n"
+  old_mac             | "\r"
+  vertical_tab        | "\u{b}"
+  form_feed           | "\u{c}"
+  next_line           | "\u{85}"
+  line_separator      | "\u{2028}"
+  paragraph_separator | "\u{2029}"
+}
+
+// Each CR LF is left alone, so a file may have two kinds of ending.
+fn with_newline(text: Str, newline: Newline) -> Text {
+  text.split_text("\r\n").map(part => part.replace("\n", newline.text)).join("\r\n")
+}
+
 type Examples = List<Example> where 1 <= it.size <= 3
 
 test "the chart, the CSV and the messages match the model" (
@@ -438,17 +456,19 @@ test "the chart, the CSV and the messages match the model" (
   examples: Examples,
   usual: Hand,
   width: u8,
+  newline: Newline,
 ) with scenarios {
   var models = List<Model>()
   for example in examples {
     models.push(Model(example, dictionary, usual, models.last()?.next_line() else 1))
   }
 
-  input = models.map(model => model.text).join("")
+  entries = with_newline(dictionary.text(), newline)
+  input = with_newline(models.map(model => model.text).join(""), newline)
   messages = models.map(model => model.messages).join("")
   exit_code = if messages.is_empty() { 0 } else { 1 }
 
-  scenarios.run(main.main, autostart: false, files: [("dict", dictionary.text())], () => {
+  scenarios.run(main.main, autostart: false, files: [("dict", entries)], () => {
     csv = run_command("dict --dominant {usual} --format csv", input: input)
     expect csv.stdout.cut('\n').1 == models.map(model => model.csv()).join("")
     expect csv.stderr == messages and csv.exit_code == exit_code
