@@ -25,8 +25,8 @@ SPEC.md gives no notation, so this program has its own. These readings need the 
   can't contain spaces, control characters or any of `[ ] < > { } ( ) & \ @ / = ~ |`.
 - A label can be used once in a file, even by an example that has a mistake. An example with no label
   is called `line N`.
-- A line ends at LF or CR LF, and a CR by itself is a space. A column counts characters, and `Á` is
-  one however it was typed.
+- A line ends at LF, CR or any other of Unicode's line breaks. Those just before an LF are part of
+  it, as in CR LF. A column counts characters, and `Á` is one however it was typed.
 - A bracket, `&` or `\` beside a `#` counts as a space, so `#(1) YO` is a comment.
 - A blank line ends an example even after a `\`. A line with only a comment doesn't.
 - Every bracket has to be closed in its example, and cover at least one sign or pause.

@@ -50,7 +50,7 @@ table stage_of(keyword: Str) -> Stage {
 
 pub fn parse(text: Str) -> Dictionary {
   var lines = List<List<Word>>()
-  for index, line in text.lines() { lines.push(source.words(line, index + 1)) }
+  for index, line in source.lines(text) { lines.push(source.words(line, index + 1)) }
 
   var dictionary = Dictionary {}
   for stage in Stage.all {

@@ -8,10 +8,11 @@ import ./model { Dictionary, Example, Model, position_after }
 data Draft { dictionary: Dictionary, examples: [Example; 3] }
 data File { dictionary: Text, above: Model, middle: Model, below: Model }
 
-fn Draft.file(self) -> File {
+// `added_lines` is how many the damage adds to the middle example.
+fn Draft.file(self, added_lines: Int = 0) -> File {
   above = Model(@examples[0], @dictionary, :right, 1)
   middle = Model(@examples[1], @dictionary, :right, above.next_line())
-  below = Model(@examples[2], @dictionary, :right, middle.next_line() + 1)
+  below = Model(@examples[2], @dictionary, :right, middle.next_line() + added_lines + 1)
   File { dictionary: @dictionary.text(), above, middle, below }
 }
 
@@ -172,7 +173,9 @@ test "a slip of one key stays inside its example" (
     if i != at or not is_deleted or c == '\n' { damaged.push_char(c) }
   }
 
-  (intervals, messages) = file.run_with(damaged)
+  // A CR starts a new line, unless it's just before a line's ending.
+  added_lines = damaged.replace("\r\r\n", "\n").replace("\r\n", "\n").count("\r")
+  (intervals, messages) = draft.file(added_lines).run_with(damaged)
 
   // It's printed or reported, unless the slip erased its only word, or made it a comment.
   rest = damaged.trim_start().trim_prefix("\\").trim_start()
@@ -180,7 +183,7 @@ test "a slip of one key stays inside its example" (
   expect intervals != "" or not messages.is_empty() or is_gone
   for message in messages {
     expect message.cut(':').0.to_int() is some(line)
-      and file.middle.first_line <= line < file.middle.next_line()
+      and file.middle.first_line <= line < file.middle.next_line() + added_lines
   }
 }
 

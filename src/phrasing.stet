@@ -19,7 +19,7 @@ pub data Phrase { label: Text, dominant: Side?, steps: List<Step> }
 // Returns the words of each example. An example is one line, unless that ends with a backslash.
 pub fn split_examples(text: Str) -> List<List<Word>> {
   var examples = List<List<Word>>(), is_continued = false
-  for index, line in text.lines() {
+  for index, line in source.lines(text) {
     var words = source.words(line, index + 1)
 
     // Otherwise a stray backslash would join two examples that are far apart.

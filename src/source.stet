@@ -20,6 +20,17 @@ fn is_punctuation(c: Char) -> Bool {
 // These mean something in the notation or in the printed chart.
 fn is_reserved(c: Char) -> Bool { is_punctuation(c) or c is '@' | '/' | '=' | '~' | '|' }
 
+fn is_line_break(c: Char) -> Bool { c is '\n'..='\r' | '\u{85}' | '\u{2028}' | '\u{2029}' }
+
+// Splits a file at each of Unicode's line breaks. Those just before an LF are part of its ending,
+// since the CR CR LF that some programs write doesn't mean a blank line.
+pub fn lines(text: Str) -> List<Str> {
+  text.lines().flat_map(line => {
+    (content, _) = unicode.split_suffix_where(line, is_line_break)
+    unicode.split_where(content, is_line_break)
+  })
+}
+
 // Splits a line into words, up to its comment. A # only starts one if it stands alone, because
 // glosses such as #BANCO are common.
 pub fn words(line: Str, line_number: Int) -> List<Word> {

@@ -4,6 +4,10 @@ fn columns(found: [Word]) -> Text {
 
 fn word(text: Str) -> Word { Word { text, position: Position { line: 1, column: 1 } } }
 
+test "blank lines are kept, and a byte-order mark isn't" {
+  expect lines("\u{feff}A\r\rB\r\r\n\r\nC\r") == ["A", "", "B", "", "C"]
+}
+
 test "brackets are words of their own, and columns count characters" {
   expect columns(words("[q  TÚ\tIR@a]", 1)) == "[:1 q:2 TÚ:5 IR@a:8 ]:12"
 }
