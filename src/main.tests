@@ -140,6 +140,13 @@ test "an example with a mistake doesn't lose its label to a later one" with scen
   })
 }
 
+test "a label keeps its punctuation as it was typed" with scenarios {
+  with_tool(() => {
+    expect run_csv("(Ana&Luis[2]) ME").stdout.lines()[1]
+      == "Ana&Luis[2],right,gloss,0,200,ME,written,"
+  })
+}
+
 test "a line with no words, or only a comment, isn't an example" with scenarios {
   with_tool(() => {
     expect run_csv(each(" \r\n", " \\\n", "#(1) ME\n")) == CommandResult { stdout: export.header }
