@@ -147,6 +147,28 @@ test "a label keeps its punctuation as it was typed" with scenarios {
   })
 }
 
+const label_keys = "aÑ手1 []<>\{}&\\@/=~|_-,\""
+
+test "any label is printed as it was typed, but for extra spaces" (presses: List<u8>)
+    with scenarios {
+  keys = label_keys.char_list()
+  typed = presses.map(press => "{keys[Int(press) % keys.size]}").join("")
+  label = typed.words().list().join(" ")
+  if label.is_empty() { return }
+
+  field = if label.has(',') or label.has('"') {
+    `"` + label.replace(`"`, `""`) + `"`
+  } else {
+    label
+  }
+
+  with_tool(() => {
+    expect run_csv("({typed}) ME").stdout.lines()[1] == "{field},right,gloss,0,200,ME,written,"
+    expect run_command("dict", input: "({typed}) ME").stdout.lines()[2]
+      == "({label}) right hand dominant"
+  })
+}
+
 test "a line with no words, or only a comment, isn't an example" with scenarios {
   with_tool(() => {
     expect run_csv(each(" \r\n", " \\\n", "#(1) ME\n")) == CommandResult { stdout: export.header }
