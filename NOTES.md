@@ -24,7 +24,7 @@ SPEC.md gives no notation, so this program has its own. These readings need the 
 - Names are compared exactly, with their capitals and accents, however an accent was typed. They
   can't contain spaces, control characters or any of `[ ] < > { } ( ) & \ @ / = ~ |`.
 - A label can be used once in a file, even by an example that has a mistake. An example with no label
-  is called `line N`.
+  is called `line N`. In a label, a run of spaces counts as one, and those at its ends are dropped.
 - A line ends at LF, CR or any other of Unicode's line breaks. Those just before an LF are part of
   it, as in CR LF. A column counts characters, and `Á` is one however it was typed.
 - A bracket, `&` or `\` beside a `#` counts as a space, so `#(1) YO` is a comment.

@@ -187,7 +187,7 @@ pub fn split_label(words: [Word]) -> (Text, [Word]) {
   if first.text != "(" { return ("line {first.position.line}", words) }
   close = words.find_where(word => word.text == ")")
     else fail first.problem("this label has no closing ')'")
-  label = words[1..close].map(word => word.text).join(" ")
+  label = source.rejoin(words[1..close])
   if label.is_empty() { fail first.problem("this label is empty") }
   if label.chars.any(c => c.is_unsafe_to_print()) {
     fail first.problem("a label can't contain a control character")

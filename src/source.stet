@@ -56,6 +56,18 @@ pub fn words(line: Str, line_number: Int) -> List<Word> {
   found
 }
 
+// Puts words back together, with one space wherever they were apart.
+pub fn rejoin(parts: [Word]) -> Text {
+  var text = "", end: Position? = none
+  for word in parts {
+    if end is not none and end != word.position { text.add(" ") }
+    text.add(word.text)
+    end = Position { ..word.position, column: word.position.column + word.text.char_count() }
+  }
+
+  text
+}
+
 pub fn Word.is_punctuation(self) -> Bool { @text.chars.any(is_punctuation) }
 
 pub fn Word.problem(self, take message: Text) -> Problem {
