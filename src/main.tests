@@ -140,6 +140,14 @@ test "an example with a mistake doesn't lose its label to a later one" with scen
   })
 }
 
+test "a label that's left open doesn't swallow the signs up to the next label" with scenarios {
+  with_tool(() => {
+    output = run_csv("(1 ME \\\n(2) BIRD")
+    expect output.stdout == export.header and output.exit_code == 1
+    expect output.stderr == "<stdin>:1:1: this label has no ')' before the next '('\n"
+  })
+}
+
 test "a label keeps its punctuation as it was typed" with scenarios {
   with_tool(() => {
     expect run_csv("(Ana&Luis[2]) ME").stdout.lines()[1]
