@@ -151,6 +151,14 @@ test "a bracket that's left open is reported where it opened" (draft: Draft, bra
   expect messages == ["{file.position(opening)}: this '{Char(bracket.opening)}' is never closed"]
 }
 
+test "a label that's left open is reported, whatever example follows it" (draft: Draft)
+    with scenarios {
+  file = draft.file()
+  (intervals, messages) = file.run_with("(open ME {file.middle.text}")
+  expect intervals == ""
+  expect messages.size == 1 and messages[0].starts_with("{file.position(0)}: this label ")
+}
+
 const keys = "[]<>\{}()&\\@/=~|#_ 09dé\u{301}\t\r\","
 
 // A slip of one key may leave a good example, so this can't say which message is due.
