@@ -45,7 +45,7 @@ which are UTF-8, a `#` with a space on each side (or a line's start or end) begi
 
 | Write | For |
 |-|-|
-| `(1a)` | A label, at the very start. |
+| `(1a)` | A label, at the very start. It can't contain parentheses. |
 | `/left`, `/right` | This example's dominant hand, before its first sign. |
 | `CASA` | A sign, as the dictionary has it. |
 | `CASA@a` | The sign at another place. This goes before any `/`. |

@@ -189,6 +189,10 @@ pub fn split_label(words: [Word]) -> (Text, [Word]) {
     else fail first.problem("this label has no closing ')'")
   label = source.rejoin(words[1..close])
   if label.is_empty() { fail first.problem("this label is empty") }
+  if label.has('(') {
+    fail first.problem("this label has no ')' before the next '('")
+  }
+
   if label.chars.any(c => c.is_unsafe_to_print()) {
     fail first.problem("a label can't contain a control character")
   }
