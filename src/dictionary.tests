@@ -46,6 +46,11 @@ test "nothing may be given twice" {
     == "3:6 A is already in the dictionary"
 }
 
+test "a default line with no settings still counts, in either order" {
+  expect mistakes(each("default ms=1\ndefault", "default\ndefault ms=1"))
+    == "2:1 there's already a default line"
+}
+
 test "a length is a whole number above zero" {
   length = each("0", "-1", "1.5", "", "9223372036854775808")
   expect mistakes("default ms={length}").starts_with("1:12 '{length}' isn't a length")
