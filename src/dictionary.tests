@@ -51,6 +51,34 @@ test "a default line with no settings still counts, in either order" {
     == "2:1 there's already a default line"
 }
 
+const varied_lines: List<Text> = [
+  "default",
+  "default ms=1",
+  "default face=sad gaze=side",
+  "shapes",
+  "shapes G",
+  "faces sad",
+  "places near/far",
+  "places far",
+  "moves far",
+  "sign A shape=B place=side",
+  "sign A shape=G place=far ms=2",
+  "sign A shape=5 place=side ms=3 face=sad",
+  "# note",
+]
+
+// What this dictionary says, or none if it's refused.
+fn meaning(lines: [Text]) -> (Defaults, Map<(Kind, Text), Text>, Map<Text, Entry>)? {
+  dictionary = parse(names + lines.join("\n")) catch Mistakes(_) { return none }
+  (dictionary.defaults, dictionary.names, dictionary.entries)
+}
+
+test "the order of its lines changes neither a dictionary, nor whether it's refused" {
+  var lines = List<Text>()
+  for _ in 0..3 { lines.push(each(varied_lines)) }
+  expect meaning(lines) == meaning(lines.sorted())
+}
+
 test "a length is a whole number above zero" {
   length = each("0", "-1", "1.5", "", "9223372036854775808")
   expect mistakes("default ms={length}").starts_with("1:12 '{length}' isn't a length")
