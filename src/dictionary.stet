@@ -33,6 +33,7 @@ pub type Dictionary {
   names: Map<(Kind, Text), Text> = Map(),
   entries: Map<Text, Entry> = Map(),
   glosses_by_loose_spelling: Map<Text, Text> = Map(),
+  has_default_line: Bool = false,
   pub readonly defaults: Defaults = Defaults {},
 }
 
@@ -99,7 +100,9 @@ fn Dictionary.add_name(edit self, kind: Kind, word: Word, mirror_image: Str) {
 }
 
 fn Dictionary.set_defaults(edit self, keyword: Word, settings: [Word]) {
-  if @defaults != Defaults {} { fail keyword.problem("there's already a default line") }
+  if @has_default_line { fail keyword.problem("there's already a default line") }
+  @has_default_line = true
+
   options = source.options(settings, ["ms=", "face=", "gaze="])
   @defaults = Defaults {
     length: options.get("ms=").map(word => parse_length(word)),
