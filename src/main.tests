@@ -132,6 +132,13 @@ test "an example with a mistake is reported, and the others are printed" with sc
   })
 }
 
+test "a message names its file, and has no control characters" with scenarios {
+  with_tool(() => {
+    write_file("in", "ME /\u{1b}c")
+    expect run_command("dict in").stderr == "in:1:4: expected a sign but found '/\u{fffd}c'\n"
+  })
+}
+
 test "an example with a mistake doesn't lose its label to a later one" with scenarios {
   with_tool(() => {
     output = run_csv("(1) ME {each("CAT", "]")}\n(1) BIRD")
