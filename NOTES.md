@@ -9,6 +9,18 @@ SPEC.md gives no notation, so this program has its own. These readings need the 
 - **Are places and movements renamed for a left-handed signer?** No. Only the hands' tiers are
   exchanged, so a dictionary should name sides from the dominant one (ipsi, contra).
 - **Can facial expressions overlap?** Yes, and the face tier lists them all. The gaze has one target.
+- **Should an expression stay one interval while another comes and goes?** It doesn't. The CSV has
+  three lines for `pregunta` in `[pregunta YO TRISTE YO]`, as it would for three questions, so a count
+  of lines is too high. One line for each span would mend that, but the face's intervals would overlap.
+- **After `/swap`, which side is ipsi?** Still that of the hand that was dominant at the start, which
+  is also the one in the CSV's `dominant` column. So `/swap SABER` has the left hand at `sien-contra`,
+  and `/left SABER` has it at `sien-ipsi`. The names could follow the swap instead.
+- **How is a derived place marked?** A base hand that follows `LEER@a` has `a` as written, and the
+  `sien-contra` of `SABER/nd` is marked as the dictionary's. They could have marks of their own.
+- **Is a `\` before a blank line a mistake?** No. The example ends there with no message, and what
+  follows is a new one, with its own times and dominant hand. It could be reported instead.
+- **Will the CSV be opened in a spreadsheet?** It has values exactly as they were typed, so one may
+  take a label such as `=1+1` for a formula. Guarding those would change them for other programs.
 
 ## Rules that must always hold
 1. One hand never has two different shapes at the same moment.
@@ -27,7 +39,6 @@ SPEC.md gives no notation, so this program has its own. These readings need the 
   is called `line N`. In a label, a run of spaces counts as one, and those at its ends are dropped.
 - A line ends at LF, CR or any other of Unicode's line breaks. Those just before an LF are part of
   it, as in CR LF. A column counts characters, and `Á` is one however it was typed.
-- A bracket, `&` or `\` beside a `#` counts as a space, so `#(1) YO` is a comment.
 - A blank line ends an example even after a `\`. A line with only a comment doesn't.
 - Every bracket has to be closed in its example, and cover at least one sign or pause.
 - A held hand has no movement. Holding a hand that's at rest is reported, and it stays at rest.
@@ -47,6 +58,5 @@ SPEC.md gives no notation, so this program has its own. These readings need the 
 - The face starts a new interval whenever an expression starts or ends, even if others go on.
 - A location's name can't be one of the dictionary's places, or be moved to another place.
 - An example with a mistake in its label or brackets gets one message. Otherwise each sign, pause or
-  group joined by `&` gets one for its first mistake.
+  group joined by `&` gets one, even if it has several mistakes. That needn't be the leftmost.
 - The dictionary's mistakes are reported a stage at a time: lists of names, the default line, signs.
-- The CSV has values exactly as they were typed, with no protection against spreadsheet formulas.

@@ -41,7 +41,8 @@ With no file of examples, it reads standard input:
 
 ## The notation
 Write one example on each line. End a line with `\` to go on in the next. In both kinds of file,
-which are UTF-8, a `#` with a space on each side (or a line's start or end) begins a comment.
+which are UTF-8, a `#` with a space on each side (or a line's start or end) begins a comment. A
+bracket, `&` or `\` beside it counts as a space, so `#(1) YO` is a comment too.
 
 | Write | For |
 |-|-|
@@ -84,7 +85,8 @@ error. The chart is still drawn, with the hand unchanged and CASA in a row calle
 example that can't be read, such as one with an unknown gloss, is reported and skipped.
 
 The exit code is 1 if an example was reported, 2 if the options, a file or the dictionary can't be
-used, and 3 if the output couldn't be written.
+used, 3 if the output couldn't be written, and 141 if its reader went away, as `head` does. With the
+last two, the examples' messages aren't printed.
 
 ## What's proved, and what's tested
 **The hands and the times.** Once an example has been read into signs, lengths and holds, these are
@@ -113,14 +115,15 @@ these are proved:
 - The expressions that are marked as written are just those of the brackets around the sign. The
   others are the signs' own, or the default if there would be none.
 - Inside `< >` the gaze is on the written place, and marked as written. Elsewhere it's the default.
-- A location's name keeps its place once it's given.
+- Reading a location never changes the place of a name that was already given.
 
 **Where the proofs stop.** They don't cover reading the dictionary, splitting an example into words
 and endings, matching brackets, labels, `/swap`, choosing between `/left`, `/right` and `--dominant`,
 or what a mirroring or base hand does. They're proved a stage at a time, and don't all cover the code
-that hands one stage's result to the next. They say what a row has at each moment, and not where its
-intervals are joined or split. They end before the wording of a message, and before the text of the
-chart, the CSV and standard error.
+that hands one stage's result to the next. They don't say that a good example is accepted and printed,
+or that a location's name is carried from one sign to the next. They say what a row has at each
+moment, and not where its intervals are joined or split. They end before the wording of a message,
+and before the text of the chart, the CSV and standard error.
 
 **Those are only tested,** by single cases and in two more ways:
 - A separate model writes dictionaries and files of examples. The whole program has to give its CSV,

@@ -8,8 +8,8 @@ import ./signs
 import ./signs { Request }
 import ./source { Mistakes, Problem, Word }
 
-// Reports the first mistake in each step. One in a span's name is reported once, however many steps
-// the span covers.
+// Reports at most one mistake in each step. One in a span's name is reported once, however many
+// steps the span covers.
 pub fn resolve(steps: [Step], lexicon: Dictionary) -> List<Beat> fails Mistakes {
   // No step is left out, and nothing is put in the place of one that has a mistake.
   claim if succeeds { result.size == steps.size and beat never failed }
