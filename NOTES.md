@@ -1,26 +1,11 @@
 # Notes
 
 ## Open questions
-SPEC.md gives no notation, so this program has its own. These readings need the group's word.
-
-- **What is printed when a sign needs a held hand?** The sign is reported and keeps its time, but
-  neither hand makes it. Half of a two-handed sign would be data that nobody wrote.
-- **Does the dominant hand change for a whole example, or partway through?** Both are possible.
-- **Are places and movements renamed for a left-handed signer?** No. Only the hands' tiers are
-  exchanged, so a dictionary should name sides from the dominant one (ipsi, contra).
-- **Can facial expressions overlap?** Yes, and the face tier lists them all. The gaze has one target.
 - **Should an expression stay one interval while another comes and goes?** It doesn't. The CSV has
   three lines for `pregunta` in `[pregunta YO TRISTE YO]`, as it would for three questions, so a count
   of lines is too high. One line for each span would mend that, but the face's intervals would overlap.
-- **After `/swap`, which side is ipsi?** Still that of the hand that was dominant at the start, which
-  is also the one in the CSV's `dominant` column. So `/swap SABER` has the left hand at `sien-contra`,
-  and `/left SABER` has it at `sien-ipsi`. The names could follow the swap instead.
-- **How is a derived place marked?** A base hand that follows `LEER@a` has `a` as written, and the
-  `sien-contra` of `SABER/nd` is marked as the dictionary's. They could have marks of their own.
 - **Is a `\` before a blank line a mistake?** No. The example ends there with no message, and what
   follows is a new one, with its own times and dominant hand. It could be reported instead.
-- **Will the CSV be opened in a spreadsheet?** It has values exactly as they were typed, so one may
-  take a label such as `=1+1` for a formula. Guarding those would change them for other programs.
 
 ## Rules that must always hold
 1. One hand never has two different shapes at the same moment.
@@ -42,7 +27,11 @@ SPEC.md gives no notation, so this program has its own. These readings need the 
 - A blank line ends an example even after a `\`. A line with only a comment doesn't.
 - Every bracket has to be closed in its example, and cover at least one sign or pause.
 - A held hand has no movement. Holding a hand that's at rest is reported, and it stays at rest.
+- The dominant hand may change for a whole example, or partway through.
+- Nothing is renamed for a left-handed signer, and ipsi doesn't follow `/swap`, so one name is one
+  spot throughout an example.
 - A hold stays on the same hand across `/swap`. `}` releases the latest hold.
+- A sign that needs a held hand keeps its time, and neither hand makes it.
 - Of two signs joined by `&` that need one hand, the first is made and the second is reported.
 - A sign that isn't made keeps its gloss, its length and its facial expression, and leaves its hands
   free for a later sign of the same `&`. If neither hand is free, its message names the one that was
@@ -52,10 +41,14 @@ SPEC.md gives no notation, so this program has its own. These readings need the 
 - A mirroring hand copies what the leading hand really does, including written details. `/2h` on a
   sign with a base hand makes that hand a mirror.
 - A base hand goes to the sign's place, unless it has a `base-place=`.
+- A derived place has no mark of its own. A base hand that follows `LEER@a` has `a` as written, and
+  the `sien-contra` of `SABER/nd` is marked as the dictionary's.
 - The second hand's gloss is marked as written only if `/2h` called for that hand.
+- Expressions may overlap, and the gaze has one target.
 - A repeated sign, or a repeated span of the face or gaze, has an interval for each time.
 - A hand that's released and held again at once has one interval for both holds.
 - The face starts a new interval whenever an expression starts or ends, even if others go on.
+- The CSV has values exactly as they were typed, with no guard against a spreadsheet's formulas.
 - A location's name can't be one of the dictionary's places, or be moved to another place.
 - An example with a mistake in its label or brackets gets one message. Otherwise each sign, pause or
   group joined by `&` gets one, even if it has several mistakes. That needn't be the leftmost.

@@ -64,6 +64,12 @@ bracket, `&` or `\` beside it counts as a space, so `#(1) YO` is a comment too.
 
 A sign can have several endings, as in `SABER@a/2h/600`. Different kinds of bracket may cross.
 
+Places and movements aren't renamed for a left-handed signer, so name their sides from the dominant
+hand, as ipsi and contra. Ipsi doesn't follow `/swap`. It stays on the side of the hand that was
+dominant at the example's start, which is the one in the CSV's `dominant` column, so one name is one
+spot throughout an example. `/left SABER` has the left hand at `sien-ipsi`, and `/swap SABER` has it
+at `sien-contra`.
+
 ## The dictionary
 [sample/dictionary.txt](sample/dictionary.txt) is a start, but its entries are made up. Lines may
 come in any order.
@@ -76,6 +82,10 @@ come in any order.
 | `sign YO shape=1 place=pecho` | A sign, as the dominant hand makes it. It may also have `move=`, `ms=` and `face=`. |
 | `sign CASA … mirror` | The other hand mirrors it. |
 | `sign LEER … base-shape=B` | The other hand has its own shape, and perhaps `base-place=` and `base-move=`. |
+
+## The CSV
+Values are exactly as you typed them, with no guard against formulas. A spreadsheet may take a label
+or a name that begins with `=`, `+`, `-` or `@` for a formula, so import those columns as text.
 
 ## What gets reported
     echo 'ÁRBOL/nd {nd CASA PÁJARO}' | ./tiers sample/dictionary.txt

@@ -84,6 +84,13 @@ test "an example's own dominant hand wins over the option" with scenarios {
   })
 }
 
+test "ipsi stays on the side that was dominant at the start" with scenarios {
+  with_tool(() => {
+    expect tier(run_csv("/left THINK"), "left place") == "0,400,ipsi,dictionary"
+    expect tier(run_csv("/swap THINK"), "left place") == "0,400,contra,dictionary"
+  })
+}
+
 test "each hand can make a sign at the same time" with scenarios {
   with_tool(() => {
     output = run_csv("BIRD & TREE/nd")
@@ -159,6 +166,12 @@ test "a label keeps its punctuation as it was typed" with scenarios {
   with_tool(() => {
     expect run_csv("(Ana&Luis[2]) ME").stdout.lines()[1]
       == "Ana&Luis[2],right,gloss,0,200,ME,written,"
+  })
+}
+
+test "the CSV has no guard against formulas" with scenarios {
+  with_tool(() => {
+    expect run_csv("(=1+1) ME").stdout.lines()[1] == "=1+1,right,gloss,0,200,ME,written,"
   })
 }
 
