@@ -67,6 +67,9 @@ const spare_ms = 400
 // step's interval goes on.
 data Column { start: Int, end: Int, rows: Map<Text, Text>, joined: Set<Text> }
 
+// A line of the CSV's face tier. It has no end while its bracket is open.
+data Expression { caption: Text, start: Int, end: Int? }
+
 pub type Model {
   dictionary: Dictionary,
   label: Text,
@@ -80,6 +83,7 @@ pub type Model {
   names: Map<Name, Place> = Map(),
   pub readonly text: Text = "",
   columns: List<Column> = [],
+  expressions: List<Expression> = [],
   pub readonly messages: Text = "",
 }
 
@@ -91,7 +95,8 @@ pub fn Model.new(example: Example, dictionary: Dictionary, usual: Hand, first_li
   model.text.add(option("/", example.dominant))
   model.step(example.first)
   for step in example.rest { model.step(step) }
-  model.text.add("}".repeat(model.held.size) + "]".repeat(model.faces.size))
+  model.text.add("}".repeat(model.held.size))
+  model.close_faces(model.faces.size)
   if model.gaze is not none { model.text.add(">") }
   model.text.add(example.gap.text)
   model
@@ -205,8 +210,8 @@ fn Model.mark(edit self, marks: [Mark]) -> (Bool, Bool) {
   }
 
   kept_faces = if marks.has(:repeat_spans) { 0 } else { kept_spans(@faces, faces) }
-  @text.add("]".repeat(@faces.size - kept_faces))
-  for face in faces[kept_faces..] { @text.add(" [{face}") }
+  @close_faces(@faces.size - kept_faces)
+  for face in faces[kept_faces..] { @open_face(face) }
   is_same_face = kept_faces == @faces.size and kept_faces == faces.size
 
   new_gaze =
@@ -219,6 +224,23 @@ fn Model.mark(edit self, marks: [Mark]) -> (Bool, Bool) {
   @held = held
   @faces = faces
   (is_same_face, new_gaze is none)
+}
+
+fn Model.now(self) -> Int { @columns.last()?.end else 0 }
+
+// Each [ that's written begins a line of the CSV, and only its own ] ends that line.
+fn Model.open_face(edit self, face: Str) {
+  @text.add(" [{face}")
+  @expressions.push(Expression { caption: face, start: @now(), end: none })
+}
+
+fn Model.close_faces(edit self, count: Int) {
+  now = @now()
+  for _ in 0..count {
+    @text.add("]")
+    edit innermost = @expressions.last_where(line => line.end is none) else panic("one is open")
+    innermost.end = now
+  }
 }
 
 // Writes the location, and returns how it's shown.
@@ -307,8 +329,17 @@ fn Model.step(edit self, step: Step) {
   )
 
   @had_own_face = has_own_face
-  start = @columns.last()?.end else 0
-  @columns.push(Column { start, end: start + length, rows, joined: Set.of(joined) })
+  (start, end) = (@now(), @now() + length)
+  @columns.push(Column { start, end, rows, joined: Set.of(joined) })
+
+  // An inherited expression has a line for each of its cells in the chart.
+  for caption in faces[@faces.size..] {
+    if joined.has("face") {
+      @expressions[@expressions.size - 1].end = end
+    } else {
+      @expressions.push(Expression { caption, start, end })
+    }
+  }
 }
 
 fn Model.written_length(self, step: Step) -> Length? {
@@ -372,22 +403,36 @@ const row_names: List<Text> = [
 
 // The example's lines in the CSV.
 pub fn Model.csv(self) -> Text {
+  row_names.map(row => if row == "face" { @face_csv() } else { @row_csv(row) }).join("")
+}
+
+fn Model.face_csv(self) -> Text {
   var lines = ""
-  for row in row_names {
-    for first, column in @columns {
-      captions = column.rows.get(row) else continue
-      if column.joined.has(row) { continue }
-      var last = first
-      while @columns.get(last + 1) is some(next) and next.joined.has(row) { last += 1 }
-      for caption in captions.split_text(" & ") {
-        lines.add(
-          "{@label},{@dominant},{row},{column.start},{@columns[last].end},{csv_fields(caption)}\n"
-        )
-      }
+  for expression in @expressions {
+    end = expression.end else panic("every bracket was closed")
+    lines.add(@csv_line("face", expression.start, end, expression.caption))
+  }
+
+  lines
+}
+
+fn Model.row_csv(self, row: Str) -> Text {
+  var lines = ""
+  for first, column in @columns {
+    captions = column.rows.get(row) else continue
+    if column.joined.has(row) { continue }
+    var last = first
+    while @columns.get(last + 1) is some(next) and next.joined.has(row) { last += 1 }
+    for caption in captions.split_text(" & ") {
+      lines.add(@csv_line(row, column.start, @columns[last].end, caption))
     }
   }
 
   lines
+}
+
+fn Model.csv_line(self, row: Str, start: Int, end: Int, caption: Str) -> Text {
+  "{@label},{@dominant},{row},{start},{end},{csv_fields(caption)}\n"
 }
 
 fn csv_fields(caption: Str) -> Text {
@@ -427,6 +472,20 @@ fn chart_columns(output: Str) -> List<Column> {
   }
 
   columns
+}
+
+// At the start of each column, the CSV has just the chart's expressions, with the same marks.
+fn expect_same_faces(chart: Str, csv: Str, label: Str) {
+  lines = csv.lines()
+    .map(line => line.split(',').list())
+    .filter(fields => fields[0] == label and fields[2] == "face")
+  for column in chart_columns(chart) {
+    listed = lines
+      .filter(fields => number(fields[3]) <= column.start < number(fields[4]))
+      .map(fields => fields[5..].join(","))
+    drawn = column.rows.get("face").map(captions => captions.split_text(" & ").map(csv_fields))
+    expect listed == (drawn else [])
+  }
 }
 
 fn number(text: Str) -> Int { text.to_int() else panic("a number") }
@@ -480,6 +539,7 @@ test "the chart, the CSV and the messages match the model" (
     for i, model in models {
       expect sheets[i].starts_with("{model.label}) {model.dominant} hand dominant\n")
       expect chart_columns(sheets[i]) == model.columns
+      expect_same_faces(sheets[i], csv.stdout, model.label)
     }
   })
 }
