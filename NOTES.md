@@ -1,9 +1,6 @@
 # Notes
 
 ## Open questions
-- **Should an expression stay one interval while another comes and goes?** It doesn't. The CSV has
-  three lines for `pregunta` in `[pregunta YO TRISTE YO]`, as it would for three questions, so a count
-  of lines is too high. One line for each span would mend that, but the face's intervals would overlap.
 - **Is a `\` before a blank line a mistake?** No. The example ends there with no message, and what
   follows is a new one, with its own times and dominant hand. It could be reported instead.
 
@@ -16,6 +13,9 @@
 6. A detail is marked as written only if I wrote it in the example, and what I write wins over the
    dictionary.
 7. A mistake is reported with its line and column. Nothing is guessed in its place.
+8. Each pair of `[ ]` in a printed example is exactly one line of the CSV, with that pair's own start
+   and end.
+9. At every moment, the chart and the CSV show the same expressions with the same marks.
 
 ## Other rules
 - Names are compared exactly, with their capitals and accents, however an accent was typed. They
@@ -47,7 +47,7 @@
 - Expressions may overlap, and the gaze has one target.
 - A repeated sign, or a repeated span of the face or gaze, has an interval for each time.
 - A hand that's released and held again at once has one interval for both holds.
-- The face starts a new interval whenever an expression starts or ends, even if others go on.
+- In the chart, the face starts a new cell whenever an expression starts or ends, even if others go on.
 - The CSV has values exactly as they were typed, with no guard against a spreadsheet's formulas.
 - A location's name can't be one of the dictionary's places, or be moved to another place.
 - An example with a mistake in its label or brackets gets one message. Otherwise each sign, pause or

@@ -84,6 +84,15 @@ come in any order.
 | `sign LEER … base-shape=B` | The other hand has its own shape, and perhaps `base-place=` and `base-move=`. |
 
 ## The CSV
+In the `face` tier, each pair of `[ ]` is one line, from the start of its first sign or pause to the
+end of its last. So `[pregunta YO TRISTE YO]` has one line for `pregunta`, 0 to 800, and one for
+TRISTE's own `triste`, 200 to 600. A sign's own expression has a line each time, unless the face
+already has it, and the default has one for each stretch with no other.
+
+The face's lines may overlap, though never two of one expression. They're in order of their start.
+Of those that start together, the written ones come first, outermost first, and then the signs' own,
+in the order of the signs.
+
 Values are exactly as you typed them, with no guard against formulas. A spreadsheet may take a label
 or a name that begins with `=`, `+`, `-` or `@` for a formula, so import those columns as text.
 

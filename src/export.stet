@@ -1,27 +1,42 @@
 // Writes intervals as CSV, with a line for each detail.
 import csv
-import ./rows { Sheet }
+import ./rows { Row, Sheet }
+import ./score { Detail }
+import ./tier { Interval }
 
 pub const header = "example,dominant,tier,start_ms,end_ms,value,origin,named\n"
 
 pub fn lines(sheet: Sheet) -> Text {
   var writer = csv.Writer.for_programs(',', line_ending: :lf)
   for row in sheet.rows {
-    for cell in row.cells {
-      for detail in cell.value {
-        writer.write_row([
-          sheet.label,
-          sheet.dominant.name,
-          row.name,
-          "{cell.start}",
-          "{cell.end}",
-          detail.value,
-          detail.origin.name,
-          detail.alias else "",
-        ])
+    if row.name == "face" {
+      // Expressions are counted from these lines, so they aren't cut into the row's cells.
+      for span in sheet.expressions { write_line(edit writer, sheet, row, span, span.value.detail) }
+    } else {
+      for cell in row.cells {
+        for detail in cell.value { write_line(edit writer, sheet, row, cell, detail) }
       }
     }
   }
 
   writer.take_text()
+}
+
+fn write_line<T>(
+  edit writer: csv.Writer,
+  sheet: Sheet,
+  row: Row,
+  interval: Interval<T>,
+  detail: Detail,
+) {
+  writer.write_row([
+    sheet.label,
+    sheet.dominant.name,
+    row.name,
+    "{interval.start}",
+    "{interval.end}",
+    detail.value,
+    detail.origin.name,
+    detail.alias else "",
+  ])
 }

@@ -4,6 +4,7 @@ import ./rows
 import ./rows { Sheet, shown, shows_hand }
 import ./score { Beat, Detail, Role, Side, Sign }
 import ./source { Problem }
+import ./tier
 import ./timeline
 import ./timeline { is_timed }
 
@@ -85,8 +86,9 @@ pub fn lay_out(label: Str, beats: [Beat], dominant: Side) -> Translation {
     }
   }
 
+  expressions = tier.separate(expanded.face)
   Translation {
-    sheet: Sheet { label, dominant, times: expanded.times, rows: named_rows },
+    sheet: Sheet { label, dominant, times: expanded.times, rows: named_rows, expressions },
     problems: hand_problems(beats, expanded.outcomes, dominant),
   }
 }

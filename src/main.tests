@@ -326,7 +326,7 @@ test "an expression spans several signs as one interval" with scenarios {
 test "expressions are layered, with each other and with a sign's own" with scenarios {
   with_tool(() => {
     expect tier(run_csv("[question [negation ME] SAD]"), "face")
-      == "0,200,question,written 0,200,negation,written 200,600,question,written 200,600,sad,dictionary"
+      == "0,600,question,written 0,200,negation,written 200,600,sad,dictionary"
     expect tier(run_csv("SAD [sad SAD]"), "face") == "0,400,sad,dictionary 400,800,sad,written"
   })
 }

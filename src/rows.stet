@@ -1,5 +1,5 @@
 // The rows that are printed for an example, with one kind of detail in each.
-import ./score { Beat, Detail, Posture, Side, written }
+import ./score { Beat, Cue, Detail, Posture, Side, written }
 import ./tier { Interval, Tier, is_rising }
 import ./timeline { Timeline }
 
@@ -8,7 +8,15 @@ pub type Cell = Interval<List<Detail>>
 // The cells are in order, and each starts and ends where a beat does.
 pub data Row { name: Text, cells: List<Cell> }
 
-pub data Sheet { label: Text, dominant: Side, times: List<Int>, rows: List<Row> }
+// The face's row has a new cell whenever any expression starts or ends. `expressions` has each one
+// whole, so those may overlap.
+pub data Sheet {
+  label: Text,
+  dominant: Side,
+  times: List<Int>,
+  rows: List<Row>,
+  expressions: List<Interval<Cue>>,
+}
 
 // What the row has at this moment.
 spec fn Row.at(self, moment: Int) -> [Detail] {

@@ -68,3 +68,21 @@ pub fn of<T: Equal + Copy>(times: [Int], values: [T?]) -> Tier<T> {
 
   Tier { intervals }
 }
+
+// Takes apart a tier that has several items at a time. Each item gets one interval for as long as
+// it goes on, whatever comes and goes beside it. Those that start together keep their order.
+pub fn separate<T: Key + Copy>(tier: Tier<List<T>>) -> List<Interval<T>> {
+  var spans = List<Interval<T>>(), latest = Map<T, Int>()
+  for interval in tier.intervals {
+    for item in interval.value {
+      if latest.get(item) is some(index) and spans[index].end >= interval.start {
+        spans[index].end = interval.end
+      } else {
+        latest[item] = spans.size
+        spans.push(Interval { start: interval.start, end: interval.end, value: item })
+      }
+    }
+  }
+
+  spans
+}

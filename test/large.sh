@@ -3,7 +3,7 @@
 set -eu
 
 awk 'BEGIN {
-  print "shapes 1 B\nplaces chest a\nfaces question\ndefault ms=400"
+  print "shapes 1 B\nplaces chest a\nfaces question negation\ndefault ms=400"
   for (i = 0; i < 50000; i++) print "sign S" i " shape=1 place=chest"
 }' > dict
 
@@ -23,3 +23,13 @@ grep -qx 'line 1,right,left shape,400,20000400,B,held,' out
 grep -qx 'line 1,right,face,400,20000400,question,written,' out
 "$PROGRAM" dict long --width 80 > out
 test "$(awk 'length > 80' out | wc -l)" -eq 0
+
+# One question, with 50,000 other expressions inside it.
+awk 'BEGIN {
+  print "[question \\"
+  for (i = 0; i < 50000; i++) print "[negation S" i "] \\"
+  print "]"
+}' > layered
+"$PROGRAM" dict layered --format csv > out
+test "$(grep ',question,' out)" = 'line 1,right,face,0,20000000,question,written,'
+test "$(grep -c ',negation,' out)" = 50000
