@@ -110,7 +110,7 @@ last two, the examples' messages aren't printed.
 ## What's proved, and what's tested
 **The hands and the times.** Once an example has been read into signs, lengths and holds, these are
 proved of its rows and messages:
-- No row has two intervals at one moment, and a hand never has two shapes.
+- No row of the chart has two intervals at one moment, and a hand never has two shapes.
 - At every moment of a hold, the hand has the sign, shape and place that it had just before, marked as
   held, and no movement. A hand that was at rest stays so, and the hold gets a message at its bracket.
 - A sign gets a message at its line and column, and goes in the `not made` row, just when it needs a
@@ -123,6 +123,14 @@ proved of its rows and messages:
 - The dominant hand is shown under the dominant side's name. The rows for a left-handed signer are
   those for a right-handed one with the hands' intervals exchanged. No time changes, and nor does any
   other row.
+
+**The face's lines.** Once it's known which signs and pauses each expression covers, these are proved
+of the list from which the CSV's `face` tier is written:
+- An expression that covers one run of signs and pauses, as a pair of `[ ]` does, is listed exactly
+  once, with that run's start and end.
+- At every moment, the list and the chart's row have the same expressions, with the same marks.
+- The list is in order of start. The order of those that start together is only tested, and so is that
+  two lines of one expression never overlap.
 
 **Written and inherited.** Once the brackets have been matched and a sign's endings have been read,
 these are proved:
@@ -140,9 +148,9 @@ these are proved:
 and endings, matching brackets, labels, `/swap`, choosing between `/left`, `/right` and `--dominant`,
 or what a mirroring or base hand does. They're proved a stage at a time, and don't all cover the code
 that hands one stage's result to the next. They don't say that a good example is accepted and printed,
-or that a location's name is carried from one sign to the next. They say what a row has at each
-moment, and not where its intervals are joined or split. They end before the wording of a message,
-and before the text of the chart, the CSV and standard error.
+or that a location's name is carried from one sign to the next. But for the face's lines, they say
+what a row has at each moment, and not where its intervals are joined or split. They end before the
+wording of a message, and before the text of the chart, the CSV and standard error.
 
 **Those are only tested,** by single cases and in two more ways:
 - A separate model writes dictionaries and files of examples. The whole program has to give its CSV,

@@ -2,16 +2,17 @@
 import ./messages { hand_problems, has_problem_at, is_plain }
 import ./rows
 import ./rows { Sheet, shown, shows_hand }
-import ./score { Beat, Detail, Role, Side, Sign }
+import ./score { Beat, Cue, Detail, Role, Side, Sign }
 import ./source { Problem }
 import ./tier
+import ./tier { Interval, are_whole, has_at, is_rising, lists_once }
 import ./timeline
 import ./timeline { is_timed }
 
 // All that its author is told about an example that could be read.
 pub data Translation { sheet: Sheet, problems: List<Problem> }
 
-// These claims are the rules of SPEC.md about the hands, stated for what the author sees.
+// These claims are the rules about the hands and the face, stated for what the author sees.
 pub fn lay_out(label: Str, beats: [Beat], dominant: Side) -> Translation {
   claim fails == (beats.sum(beat => beat.length) > Int.max_value())
   claim if succeeds {
@@ -76,6 +77,23 @@ pub fn lay_out(label: Str, beats: [Beat], dominant: Side) -> Translation {
     }
   }
 
+  // At every moment, the face's row and the list of expressions have the same ones, with the same
+  // marks.
+  claim if succeeds {
+    every detail: Detail {
+      every moment: Int {
+        shown(result.sheet.rows, "face", moment).has(detail) == result.sheet.expressions.any(
+          span => span.value.detail == detail and span.start <= moment < span.end
+        )
+      }
+    }
+  }
+
+  // No expression is counted twice, or cut short.
+  claim if succeeds {
+    lists_runs_once(beats, result.sheet.times, result.sheet.expressions)
+  }
+
   expanded = timeline.expand(beats)
   named_rows = rows.of(beats, expanded, dominant)
 
@@ -87,6 +105,7 @@ pub fn lay_out(label: Str, beats: [Beat], dominant: Side) -> Translation {
   }
 
   expressions = tier.separate(expanded.face)
+  proof runs_are_listed_once(beats, expanded.times, expressions)
   Translation {
     sheet: Sheet { label, dominant, times: expanded.times, rows: named_rows, expressions },
     problems: hand_problems(beats, expanded.outcomes, dominant),
@@ -120,5 +139,54 @@ spec fn shows_sign(sheet: Sheet, moment: Int, sign: Sign) -> Bool {
     if sign.postures.of(role_of(side, sheet.dominant)) is some(posture) {
       shows_hand(sheet.rows, side, moment, posture)
     }
+  }
+}
+
+// An expression that covers one run of beats is listed just once, with that run's start and end.
+spec fn lists_runs_once(beats: [Beat], times: [Int], expressions: [Interval<Cue>]) -> Bool {
+  times.size == beats.size + 1 and every cue: Cue {
+    every first in 0..beats.size {
+      every last in first..beats.size {
+        if covers_just(cue, beats, first, last) {
+          lists_once(expressions, cue, times[first], times[last + 1])
+        }
+      }
+    }
+  }
+}
+
+spec fn covers_just(cue: Cue, beats: [Beat], first: Int, last: Int) -> Bool {
+  every i, beat in beats { beat.faces.has(cue) == (first <= i <= last) }
+}
+
+proof fn runs_are_listed_once(beats: [Beat], times: [Int], expressions: [Interval<Cue>]) {
+  require times.size == beats.size + 1, is_rising(times), are_whole(expressions)
+  require every cue: Cue {
+    every moment: Int {
+      if has_at(expressions, cue, moment) { times[0] <= moment < times[beats.size] }
+    }
+  }
+
+  require every cue: Cue {
+    every i, beat in beats {
+      every moment in times[i]..times[i + 1] {
+        has_at(expressions, cue, moment) == beat.faces.has(cue)
+      }
+    }
+  }
+
+  claim lists_runs_once(beats, times, expressions)
+
+  tier.times_leave_no_gap(times)
+  prove every cue: Cue {
+    every first in 0..beats.size {
+      every last in first..beats.size {
+        if covers_just(cue, beats, first, last) {
+          lists_once(expressions, cue, times[first], times[last + 1])
+        }
+      }
+    }
+  } by {
+    tier.one_stretch_is_one_interval(expressions, cue, times[first], times[last + 1])
   }
 }

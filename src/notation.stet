@@ -104,7 +104,9 @@ fn parse_signs(step: Step, lexicon: Dictionary, edit locations: Locations) -> Li
 spec fn marks_faces(spans: [Word], cues: [Cue]) -> Bool {
   cues.size >= spans.size and every i, cue in cues {
     if spans.get(i) is some(word) {
-      cue.detail.value == word.text and cue.detail.origin == :written
+      cue.detail.value == word.text
+        and cue.detail.origin == :written
+        and cue.position == word.position
     } else {
       cue.detail.origin == :dictionary
     }

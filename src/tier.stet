@@ -31,6 +31,17 @@ pub spec fn is_rising(times: [Int]) -> Bool {
   }
 }
 
+// Each moment from the first time to the last is between two times in a row.
+pub proof fn times_leave_no_gap(times: [Int]) {
+  claim every moment: Int {
+    if times.size > 0 and times[0] <= moment < times[times.size - 1] {
+      any i in 0..times.size - 1 { times[i] <= moment < times[i + 1] }
+    }
+  }
+
+  if times.size > 1 { times_leave_no_gap(times[..times.size - 1]) }
+}
+
 // Lays `values[i]` over the time from `times[i]` to `times[i + 1]`. A none leaves a gap, and equal
 // neighbors become one interval.
 pub fn of<T: Equal + Copy>(times: [Int], values: [T?]) -> Tier<T> {
@@ -69,12 +80,57 @@ pub fn of<T: Equal + Copy>(times: [Int], values: [T?]) -> Tier<T> {
   Tier { intervals }
 }
 
+// One of the intervals has this item at this moment.
+pub spec fn has_at<T: Equal + Copy>(spans: [Interval<T>], item: T, moment: Int) -> Bool {
+  spans.any(span => span.value == item and span.start <= moment < span.end)
+}
+
+// The intervals are in order of their start, none is empty, and no two of one item overlap or
+// touch.
+pub spec fn are_whole<T: Equal + Copy>(spans: [Interval<T>]) -> Bool {
+  spans.all(span => span.start < span.end) and every later in 0..spans.size {
+    every earlier in 0..later {
+      spans[earlier].start <= spans[later].start
+        and (spans[earlier].value != spans[later].value or spans[earlier].end < spans[later].start)
+    }
+  }
+}
+
 // Takes apart a tier that has several items at a time. Each item gets one interval for as long as
 // it goes on, whatever comes and goes beside it. Those that start together keep their order.
 pub fn separate<T: Key + Copy>(tier: Tier<List<T>>) -> List<Interval<T>> {
+  claim are_whole(result)
+  claim every item: T {
+    every moment: Int {
+      has_at(result, item, moment) == (tier.at(moment) else []).has(item)
+    }
+  }
+
   var spans = List<Interval<T>>(), latest = Map<T, Int>()
-  for interval in tier.intervals {
-    for item in interval.value {
+  for i, interval in tier.intervals {
+    invariant are_whole(spans) and finds_latest(latest, spans)
+    invariant spans.all(span => i > 0 and span.end <= tier.intervals[i - 1].end)
+    invariant every other: T {
+      every moment: Int {
+        has_at(spans, other, moment)
+          == (i > 0 and moment < tier.intervals[i - 1].end and (tier.at(moment) else []).has(other))
+      }
+    }
+
+    for j, item in interval.value {
+      invariant are_whole(spans) and finds_latest(latest, spans)
+      invariant spans.all(span => span.start <= interval.start and span.end <= interval.end)
+      invariant every other: T {
+        every moment: Int {
+          has_at(spans, other, moment)
+            == if moment < interval.start {
+              (tier.at(moment) else []).has(other)
+            } else {
+              moment < interval.end and interval.value[..j].has(other)
+            }
+        }
+      }
+
       if latest.get(item) is some(index) and spans[index].end >= interval.start {
         spans[index].end = interval.end
       } else {
@@ -85,4 +141,49 @@ pub fn separate<T: Key + Copy>(tier: Tier<List<T>>) -> List<Interval<T>> {
   }
 
   spans
+}
+
+// The map has the index of each item's last interval.
+spec fn finds_latest<T: Key + Copy>(latest: Map<T, Int>, spans: [Interval<T>]) -> Bool {
+  (every item, index in latest { 0 <= index < spans.size and spans[index].value == item })
+    and every i, span in spans { latest.get(span.value) is some(index) and i <= index }
+}
+
+// The item has exactly one interval, which has this start and this end.
+pub spec fn lists_once<T: Equal + Copy>(
+  spans: [Interval<T>],
+  item: T,
+  start: Int,
+  end: Int,
+) -> Bool {
+  any i, span in spans {
+    span.start == start
+      and span.end == end
+      and every j, other in spans { (other.value == item) == (j == i) }
+  }
+}
+
+// An item that's there for one stretch of time has one interval.
+pub proof fn one_stretch_is_one_interval<T: Equal + Copy>(
+  spans: [Interval<T>],
+  item: T,
+  start: Int,
+  end: Int,
+) {
+  require are_whole(spans), start < end
+  require every moment: Int { has_at(spans, item, moment) == (start <= moment < end) }
+  claim lists_once(spans, item, start, end)
+
+  prove has_at(spans, item, start)
+  prove every span in spans {
+    has_at(spans, span.value, span.start) and has_at(spans, span.value, span.end - 1)
+  }
+
+  prove every span in spans {
+    not has_at(spans, span.value, span.start - 1) and not has_at(spans, span.value, span.end)
+  }
+
+  prove every span in spans {
+    if span.value == item { span.start == start and span.end == end }
+  }
 }

@@ -64,6 +64,13 @@ pub fn expand(beats: [Beat]) -> Timeline {
     }
   }
 
+  // The face has nothing before the first beat, or after the last.
+  claim if succeeds {
+    every moment: Int {
+      result.face.at(moment) is none or result.times[0] <= moment < result.times[beats.size]
+    }
+  }
+
   times = boundaries(beats)
   outcomes = perform_all(beats)
   tiers = Hands {
