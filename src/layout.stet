@@ -177,7 +177,6 @@ proof fn runs_are_listed_once(beats: [Beat], times: [Int], expressions: [Interva
 
   claim lists_runs_once(beats, times, expressions)
 
-  tier.times_leave_no_gap(times)
   prove every cue: Cue {
     every first in 0..beats.size {
       every last in first..beats.size {

@@ -31,17 +31,6 @@ pub spec fn is_rising(times: [Int]) -> Bool {
   }
 }
 
-// Each moment from the first time to the last is between two times in a row.
-pub proof fn times_leave_no_gap(times: [Int]) {
-  claim every moment: Int {
-    if times.size > 0 and times[0] <= moment < times[times.size - 1] {
-      any i in 0..times.size - 1 { times[i] <= moment < times[i + 1] }
-    }
-  }
-
-  if times.size > 1 { times_leave_no_gap(times[..times.size - 1]) }
-}
-
 // Lays `values[i]` over the time from `times[i]` to `times[i + 1]`. A none leaves a gap, and equal
 // neighbors become one interval.
 pub fn of<T: Equal + Copy>(times: [Int], values: [T?]) -> Tier<T> {
@@ -109,7 +98,6 @@ pub fn separate<T: Key + Copy>(tier: Tier<List<T>>) -> List<Interval<T>> {
   var spans = List<Interval<T>>(), latest = Map<T, Int>()
   for i, interval in tier.intervals {
     invariant are_whole(spans) and finds_latest(latest, spans)
-    invariant spans.all(span => i > 0 and span.end <= tier.intervals[i - 1].end)
     invariant every other: T {
       every moment: Int {
         has_at(spans, other, moment)
@@ -181,9 +169,5 @@ pub proof fn one_stretch_is_one_interval<T: Equal + Copy>(
 
   prove every span in spans {
     not has_at(spans, span.value, span.start - 1) and not has_at(spans, span.value, span.end)
-  }
-
-  prove every span in spans {
-    if span.value == item { span.start == start and span.end == end }
   }
 }
