@@ -219,6 +219,72 @@ test "a line with no words, or only a comment, isn't an example" with scenarios 
   })
 }
 
+fn nothing_follows(position: Str) -> Text {
+  "<stdin>:{position}: this '\\' continues the example, but nothing follows\n"
+}
+
+test "a backslash before a blank line is reported, and a new example follows" with scenarios {
+  with_spanish_tool(() => {
+    expected = """
+      example,dominant,tier,start_ms,end_ms,value,origin,named
+      line 3,right,gloss,0,400,IR,written,
+      line 3,right,length,0,400,400,dictionary,
+      line 3,right,right sign,0,400,IR,written,
+      line 3,right,right shape,0,400,1,dictionary,
+      line 3,right,right place,0,400,centro,dictionary,
+      line 3,right,right move,0,400,arco,dictionary,
+      line 3,right,face,0,400,neutra,dictionary,
+
+      """
+    expect run_csv("(1) /left YO \\\n\nIR\n")
+      == CommandResult { exit_code: 1, stdout: expected, stderr: nothing_follows("1:14") }
+  })
+}
+
+test "comments may come after a backslash, but words have to follow them" with scenarios {
+  with_spanish_tool(() => {
+    expected = """
+      example,dominant,tier,start_ms,end_ms,value,origin,named
+      1,right,gloss,0,200,YO,written,
+      1,right,gloss,200,600,IR,written,
+      1,right,length,0,200,200,dictionary,
+      1,right,length,200,600,400,dictionary,
+      1,right,right sign,0,200,YO,written,
+      1,right,right sign,200,600,IR,written,
+      1,right,right shape,0,200,1,dictionary,
+      1,right,right shape,200,600,1,dictionary,
+      1,right,right place,0,200,pecho,dictionary,
+      1,right,right place,200,600,centro,dictionary,
+      1,right,right move,200,600,arco,dictionary,
+      1,right,face,0,600,neutra,dictionary,
+
+      """
+    expect run_csv("(1) YO \\\n# a note\nIR\n(2) YO \\\n# the end\n")
+      == CommandResult { exit_code: 1, stdout: expected, stderr: nothing_follows("4:8") }
+  })
+}
+
+test "a backslash alone on its line has to lead somewhere too" with scenarios {
+  with_tool(() => {
+    expect run_csv(each(" \\", " \\\n"))
+      == CommandResult { exit_code: 1, stdout: export.header, stderr: nothing_follows("1:2") }
+    expect run_csv("ME \\\n\\\n\n").stderr == nothing_follows("2:1")
+    expect run_csv("\\\nME \\\n\\\nME") == run_csv("\nME ME")
+  })
+}
+
+test "an example that's cut off uses its label, and gets no other message" with scenarios {
+  with_tool(() => {
+    output = run_csv("(1) CAT ] \\\n\n(1) ME\n(1) ME \\\n\n(2 \\")
+    expect output.stdout == export.header
+    expect output.stderr
+      == nothing_follows("1:11")
+        + "<stdin>:3:1: the label (1) is already used\n"
+        + nothing_follows("4:8")
+        + nothing_follows("6:4")
+  })
+}
+
 test "a CR by itself ends a comment, an example and a line of the dictionary" with scenarios {
   with_tool(() => {
     expected = run_csv("# Ana\nME\nBIRD\n")
