@@ -159,6 +159,37 @@ test "a label that's left open is reported, whatever example follows it" (draft:
   expect messages.size == 1 and messages[0].starts_with("{file.position(0)}: this label ")
 }
 
+// None of these has a word that could continue an example.
+table Filler | text: Str {
+  nothing    | ""
+  spaces     | " \t"
+  line_end   | "\r\n"
+  blank_line | "\n\u{a0}\t\n"
+  comments   | "# ME\n # ME \\"
+}
+
+test "an example that stops at a backslash is reported there, whatever it had so far" (
+  draft: Draft,
+  choice: u16,
+  filler: Filler,
+) with scenarios {
+  text = draft.file().middle.text
+  cuts = tokens(text).flat_map(token => [token.before, token.before + token.text])
+  kept = choose(cuts + ["", "("], choice) else panic("there are cuts")
+  damaged = "{kept}\\{filler.text}"
+  file = draft.file(damaged.count("\n") + 1 - text.count("\n"))
+
+  (intervals, messages) = file.run_with("{damaged}\n")
+  expect intervals == ""
+  expect messages.size == 1 and messages[0].contains("nothing follows")
+  expect messages[0].starts_with("{position_after(kept, file.middle.first_line)}: ")
+
+  // The file's end does just what a blank line does.
+  output = run_csv(file.dictionary, file.above.text + damaged)
+  expect output.exit_code == 1 and output.stdout.cut('\n').1 == file.above.csv()
+  expect output.stderr == "{file.above.messages}<stdin>:{messages[0]}\n"
+}
+
 const keys = "[]<>\{}()&\\@/=~|#_ 09dé\u{301}\t\r\","
 
 // A slip of one key may leave a good example, so this can't say which message is due.
@@ -186,7 +217,7 @@ test "a slip of one key stays inside its example" (
   (intervals, messages) = draft.file(added_lines).run_with(damaged)
 
   // It's printed or reported, unless the slip erased its only word, or made it a comment.
-  rest = damaged.trim_start().trim_prefix("\\").trim_start()
+  rest = damaged.trim_start()
   is_gone = rest == "" or (rest.starts_with("#") and not rest.starts_with("#BANK"))
   expect intervals != "" or not messages.is_empty() or is_gone
   for message in messages {
