@@ -1,8 +1,7 @@
 # Notes
 
 ## Open questions
-- **Is a `\` before a blank line a mistake?** No. The example ends there with no message, and what
-  follows is a new one, with its own times and dominant hand. It could be reported instead.
+None.
 
 ## Rules that must always hold
 1. One hand never has two different shapes at the same moment.
@@ -25,6 +24,9 @@
 - A line ends at LF, CR or any other of Unicode's line breaks. Those just before an LF are part of
   it, as in CR LF. A column counts characters, and `Á` is one however it was typed.
 - A blank line ends an example even after a `\`. A line with only a comment doesn't.
+- A `\` with no more words before a blank line or the file's end is its example's only message, even
+  if the label is wrong or already used. The example is skipped, and its label counts as used.
+- If several lines in a row end with `\` and nothing follows, only the last `\` is reported.
 - Every bracket has to be closed in its example, and cover at least one sign or pause.
 - A held hand has no movement. Holding a hand that's at rest is reported, and it stays at rest.
 - The dominant hand may change for a whole example, or partway through.

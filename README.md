@@ -103,6 +103,10 @@ This prints `<stdin>:1:14: CASA needs the left hand, which is still holding ÁRB
 error. The chart is still drawn, with the hand unchanged and CASA in a row called `not made`. An
 example that can't be read, such as one with an unknown gloss, is reported and skipped.
 
+So is an example with a `\` that leads nowhere, because a blank line or the file's end comes before
+any more words. That goes for a `\` alone on its line too. Lines with only a comment may come between
+the lines of an example, and what follows a blank line is always a new one.
+
 The exit code is 1 if an example was reported, 2 if the options, a file or the dictionary can't be
 used, 3 if the output couldn't be written, and 141 if its reader went away, as `head` does. With the
 last two, the examples' messages aren't printed.
@@ -144,19 +148,21 @@ these are proved:
 - Inside `< >` the gaze is on the written place, and marked as written. Elsewhere it's the default.
 - Reading a location never changes the place of a name that was already given.
 
-**Where the proofs stop.** They don't cover reading the dictionary, splitting an example into words
-and endings, matching brackets, labels, `/swap`, choosing between `/left`, `/right` and `--dominant`,
-or what a mirroring or base hand does. They're proved a stage at a time, and don't all cover the code
-that hands one stage's result to the next. They don't say that a good example is accepted and printed,
-or that a location's name is carried from one sign to the next. But for the face's lines, they say
-what a row has at each moment, and not where its intervals are joined or split. They end before the
-wording of a message, and before the text of the chart, the CSV and standard error.
+**Where the proofs stop.** They don't cover reading the dictionary, joining lines at a `\`, splitting
+an example into words and endings, matching brackets, labels, `/swap`, choosing between `/left`,
+`/right` and `--dominant`, or what a mirroring or base hand does. They're proved a stage at a time, and
+don't all cover the code that hands one stage's result to the next. They don't say that a good example
+is accepted and printed, or that a location's name is carried from one sign to the next. Apart from
+the face's lines, they say what a row has at each moment, and not where its intervals are joined or
+split. They end before the wording of a message, and before the text of the chart, the CSV and
+standard error.
 
 **Those are only tested,** by single cases and in two more ways:
 - A separate model writes dictionaries and files of examples. The whole program has to give its CSV,
   messages and exit code exactly, and a chart that reads back as the same intervals.
-- Those files are damaged by misspellings, stray marks, open brackets, and repeated lines or settings
-  in the dictionary. Each mistake has to be reported at its line and column. A damaged example has to
-  print nothing and leave the others unchanged, and a damaged dictionary has to stop the run.
+- Those files are damaged by misspellings, stray marks, open brackets, a `\` that leads nowhere, and
+  repeated lines or settings in the dictionary. Each mistake has to be reported at its line and column.
+  A damaged example has to print nothing and leave the others unchanged, and a damaged dictionary has
+  to stop the run.
 
 None of these rules is left to a check at run time. It's only tested that the program doesn't crash.

@@ -215,7 +215,7 @@ test "any label is printed as it was typed, but for extra spaces" (presses: List
 
 test "a line with no words, or only a comment, isn't an example" with scenarios {
   with_tool(() => {
-    expect run_csv(each(" \r\n", " \\\n", "#(1) ME\n")) == CommandResult { stdout: export.header }
+    expect run_csv(each(" \r\n", "#(1) ME\n")) == CommandResult { stdout: export.header }
   })
 }
 

@@ -16,22 +16,27 @@ pub data Step {
 // `dominant` is none unless the example says which hand it is.
 pub data Phrase { label: Text, dominant: Side?, steps: List<Step> }
 
-// Returns the words of each example. An example is one line, unless that ends with a backslash.
+// Returns the words of each example. An example is one line, unless that ends with a backslash. The
+// backslash is only dropped once more words come, so one that leads nowhere stays as the last word.
 pub fn split_examples(text: Str) -> List<List<Word>> {
   var examples = List<List<Word>>(), is_continued = false
   for index, line in source.lines(text) {
-    var words = source.words(line, index + 1)
+    words = source.words(line, index + 1)
 
     // Otherwise a stray backslash would join two examples that are far apart.
     if line.chars.all(c => c.is_space()) { is_continued = false }
     if words.is_empty() { continue }
-    if not is_continued { examples.push([]) }
-    is_continued = words.last()?.text == "\\"
-    if is_continued { _ = words.pop() }
+    if is_continued { _ = examples[examples.size - 1].pop() } else { examples.push([]) }
+    is_continued = final_backslash(words) is not none
     examples[examples.size - 1].append(words)
   }
 
-  examples.filter(words => not words.is_empty())
+  examples
+}
+
+pub fn final_backslash(words: [Word]) -> read Word? {
+  last = try words.last()
+  if last.text == "\\" { last } else { none }
 }
 
 pub fn parse(words: [Word]) -> Phrase fails Problem {

@@ -52,8 +52,18 @@ pub fn each_example<E>(
 // Only its label tells one example's intervals from another's. An example keeps its label even if
 // it has a mistake, or a later one would be printed in its place.
 fn parse_with_new_label(words: [Word], edit labels: Set<Text>) -> Phrase {
+  if phrasing.final_backslash(words) is some(backslash) {
+    // This is the example's only message, even if its label is wrong too.
+    use_label(words, edit labels) catch _ {}
+    fail backslash.problem("this '\\' continues the example, but nothing follows")
+  }
+
+  use_label(words, edit labels)
+  phrasing.parse(words)
+}
+
+fn use_label(words: [Word], edit labels: Set<Text>) {
   (label, _) = phrasing.split_label(words)
   if labels.has(label) { fail words[0].problem("the label ({label}) is already used") }
   labels.add(label)
-  phrasing.parse(words)
 }
