@@ -67,8 +67,8 @@ A sign can have several endings, as in `SABER@a/2h/600`. Different kinds of brac
 Places and movements aren't renamed for a left-handed signer, so name their sides from the dominant
 hand, as ipsi and contra. Ipsi doesn't follow `/swap`. It stays on the side of the hand that was
 dominant at the example's start, which is the one in the CSV's `dominant` column, so one name is one
-spot throughout an example. `/left SABER` has the left hand at `sien-ipsi`, and `/swap SABER` has it
-at `sien-contra`.
+spot throughout an example. `/left SABER` has the left hand at `sien-ipsi`, and
+`/right /swap SABER` has it at `sien-contra`.
 
 ## The dictionary
 [sample/dictionary.txt](sample/dictionary.txt) is a start, but its entries are made up. Lines may
@@ -103,9 +103,9 @@ This prints `<stdin>:1:14: CASA needs the left hand, which is still holding ÁRB
 error. The chart is still drawn, with the hand unchanged and CASA in a row called `not made`. An
 example that can't be read, such as one with an unknown gloss, is reported and skipped.
 
-So is an example with a `\` that leads nowhere, because a blank line or the file's end comes before
-any more words. That goes for a `\` alone on its line too. Lines with only a comment may come between
-the lines of an example, and what follows a blank line is always a new one.
+An example is also reported and skipped if a `\` leads nowhere, because a blank line or the file's end
+comes before any more words. That goes for a `\` alone on its line too. Lines with only a comment may
+come between the lines of an example, and what follows a blank line is always a new one.
 
 The exit code is 1 if an example was reported, 2 if the options, a file or the dictionary can't be
 used, 3 if the output couldn't be written, and 141 if its reader went away, as `head` does. With the

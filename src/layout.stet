@@ -89,9 +89,10 @@ pub fn lay_out(label: Str, beats: [Beat], dominant: Side) -> Translation {
     }
   }
 
-  // No expression is counted twice, or cut short.
+  // The expressions are in order of their start, and none is counted twice or cut short.
   claim if succeeds {
-    lists_runs_once(beats, result.sheet.times, result.sheet.expressions)
+    are_whole(result.sheet.expressions)
+      and lists_runs_once(beats, result.sheet.times, result.sheet.expressions)
   }
 
   expanded = timeline.expand(beats)
