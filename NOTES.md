@@ -5,7 +5,8 @@ None.
 
 ## Rules that must always hold
 1. One hand never has two different shapes at the same moment.
-2. A held hand keeps its shape and place until it's released.
+2. A held hand keeps the shape and place that it had in the last millisecond before the hold, until
+   it's released.
 3. A sign that needs a held or busy hand is reported. Every other sign is made in full.
 4. Changing the dominant hand swaps the hands' roles, and alters no time.
 5. The tiers line up: each sign starts when the one before it ends, and lasts as long as was asked.
@@ -15,6 +16,9 @@ None.
 8. Each pair of `[ ]` in a printed example is exactly one line of the CSV, with that pair's own start
    and end.
 9. At every moment, the chart and the CSV show the same expressions with the same marks.
+10. The phases of a sign that's made all appear, in the order given, and fill its time exactly, with
+    no gap or overlap.
+11. Phases never change when a sign starts or ends, or how many signs the CSV counts.
 
 ## Other rules
 - Names are compared exactly, with their capitals and accents, however an accent was typed. They
@@ -51,6 +55,12 @@ None.
 - A hand that's released and held again at once has one interval for both holds.
 - In the chart, the face starts a new cell whenever an expression starts or ends, even if others go on.
 - The CSV has values exactly as they were typed, with no guard against a spreadsheet's formulas.
+- A label or a comment may contain `~`. Outside those, it only joins the phases of a shape or a place.
+- An empty phase needs a `~` beside it. `DAR@` and `DAR/shape=` get `a name is missing here`, as does
+  an empty phase in the dictionary, and `DAR@~` gets `can't inherit`.
+- `too short` counts the phases that the hands end up with. Those of the dictionary that were replaced,
+  and those of a base hand that `/1h` or `/2h` overruled, don't count.
+- A name that's given in a phase stands even if an earlier phase is wrong, so its uses aren't reported.
 - A location's name can't be one of the dictionary's places, or be moved to another place.
 - An example with a mistake in its label or brackets gets one message. Otherwise each sign, pause or
   group joined by `&` gets one, even if it has several mistakes. That needn't be the leftmost.
