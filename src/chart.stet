@@ -18,16 +18,18 @@ fn marked(detail: Detail) -> Text {
 
 fn caption(cell: Cell) -> Text { cell.value.map(marked).join(" & ") }
 
-// The beats that are drawn side by side. `edges[i]` is the column at which `times[i]` is drawn.
+// The stretches of time that are drawn side by side. `edges[i]` is the column at which `times[i]`
+// is drawn.
 data Block { times: [Int], edges: List<Int> }
 
-// An example that's wider than `width` goes on in another block. A beat is never cut, so one that's
-// too wide by itself sticks out.
+// An example that's wider than `width` goes on in another block. It's only cut at a time on the
+// ruler, so a stretch that's too wide by itself sticks out.
 pub fn draw(sheet: Sheet, width: Int) -> Text {
+  times = ruler_times(sheet)
   margin = (sheet.rows.map(row => row.name.size).max() else 0) + 2
   var text = "({sheet.label}) {sheet.dominant} hand dominant\n", first = 0
-  while first < sheet.times.size - 1 {
-    block = fit_block(sheet.rows, sheet.times[first..], margin, width)
+  while first < times.size - 1 {
+    block = fit_block(sheet.rows, times[first..], margin, width)
     text.add("{ruler(block)}\n")
     for row in sheet.rows { text.add("{row_line(row, block)}\n") }
     text.add("\n")
@@ -37,13 +39,25 @@ pub fn draw(sheet: Sheet, width: Int) -> Text {
   text
 }
 
-// Takes as many beats as fit from the start of `times`, and at least one.
+// The times of the beats, and any others at which a cell starts.
+fn ruler_times(sheet: Sheet) -> List<Int> {
+  var times = copy sheet.times
+  for row in sheet.rows {
+    for cell in row.cells { times.push(cell.start) }
+  }
+
+  times.sort()
+  times.dedup()
+  times
+}
+
+// Takes as many stretches as fit from the start of `times`, and at least one.
 fn fit_block(all_rows: [Row], times: [Int], margin: Int, width: Int) -> Block {
   var edges: List<Int> = [margin], closing_edge = margin
   for next in 1..times.size {
     (start, end) = (times[next - 1], times[next])
 
-    // A cell that goes on past this beat only needs all its room here if the block ends here.
+    // A cell that goes on past this stretch only needs all its room here if the block ends here.
     var edge = edges[next - 1] + "{start} ".size
     var edge_if_last = edge
     for row in all_rows {
@@ -75,8 +89,8 @@ fn ruler(block: Block) -> Text {
   line
 }
 
-// Dashes lead to the end of a cell that lasts for several beats, and a > stands in for the bar of
-// one that goes on in another block.
+// Dashes lead to the end of a cell that lasts for several stretches, and a > stands in for the bar
+// of one that goes on in another block.
 fn row_line(row: Row, block: Block) -> Text {
   (start, end) = (block.times[0], block.times[block.times.size - 1])
   var line = row.name, column = row.name.size

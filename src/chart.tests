@@ -56,3 +56,29 @@ test "an example that's too wide goes on below" {
   expect draw(sample(), each(1, 21)) == "{expected}\n\n"
   expect draw(sample(), 22).contains("\nms     100 20000 20001\n")
 }
+
+test "a cell that starts inside a beat gets a column, where the chart may wrap" {
+  sheet = Sheet {
+    ..sample(),
+    times: [0, 6],
+    rows: [
+      Row { name: "gloss", cells: [cell(0, 6, "GO")] },
+      Row { name: "shape", cells: [cell(0, 3, "O"), cell(3, 6, "5")] },
+      Row { name: "place", cells: [cell(0, 2, "a"), cell(2, 4, "b"), cell(4, 6, "c")] },
+    ],
+  }
+
+  expected = """
+    (1) left hand dominant
+    ms     0  2  3
+    gloss  |GO -->
+    shape  |O ---|
+    place  |a |b >
+
+    ms     3  4  6
+    gloss  >GO --|
+    shape  |5 ---|
+    place  >b |c |
+    """
+  expect draw(sheet, 14) == "{expected}\n\n"
+}
