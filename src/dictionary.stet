@@ -1,5 +1,6 @@
 // The group's dictionary: the names that it uses, and how each sign is made.
 import unicode
+import ./phases { Phases }
 import ./source { Mistakes, Problem, Word }
 
 // The kinds of name that a dictionary lists, each on lines that begin with its keyword.
@@ -17,14 +18,14 @@ pub const pause = "_"
 pub type Length = Int where it > 0
 
 // What the leading hand does in a sign.
-pub data Form { shape: Text, place: Text, move: Text? }
+pub data Form { shape: Phases<Text>, place: Phases<Text>, move: Text? }
 
 // The hand that doesn't lead a sign.
 pub type OtherHand = unused | mirror | base(Base)
 
 // A hand with a shape of its own, such as the page in READ. With no place, it goes where the sign
 // does.
-pub data Base { shape: Text, place: Text?, move: Text? }
+pub data Base { shape: Phases<Text>, place: Phases<Text>?, move: Text? }
 
 pub data Entry { form: Form, other_hand: OtherHand, face: Text?, length: Length }
 
@@ -125,8 +126,8 @@ fn Dictionary.add_sign(edit self, keyword: Word, rest: [Word]) {
     "base-move=",
   ])
   form = Form {
-    shape: @option(:shape, options.get("shape=")) else fail word.problem("{gloss} needs shape="),
-    place: @option(:place, options.get("place=")) else fail word.problem("{gloss} needs place="),
+    shape: @phases(:shape, options.get("shape=")) else fail word.problem("{gloss} needs shape="),
+    place: @phases(:place, options.get("place=")) else fail word.problem("{gloss} needs place="),
     move: @option(:move, options.get("move=")),
   }
 
@@ -144,7 +145,7 @@ fn Dictionary.add_sign(edit self, keyword: Word, rest: [Word]) {
 }
 
 fn Dictionary.other_hand(self, options: Map<Text, Word>) -> OtherHand {
-  shape = @option(:shape, options.get("base-shape=")) else {
+  shape = @phases(:shape, options.get("base-shape=")) else {
     if (options.get("base-place=") else options.get("base-move=")) is some(word) {
       fail word.problem("a base hand needs base-shape=")
     }
@@ -158,7 +159,7 @@ fn Dictionary.other_hand(self, options: Map<Text, Word>) -> OtherHand {
 
   :base(Base {
     shape,
-    place: @option(:place, options.get("base-place=")),
+    place: @phases(:place, options.get("base-place=")),
     move: @option(:move, options.get("base-move=")),
   })
 }
@@ -185,6 +186,11 @@ pub fn Dictionary.listed(self, kind: Kind, word: Word) -> Text {
 
 // The same, for a name that may have been left out.
 pub fn Dictionary.option(self, kind: Kind, value: read Word?) -> Text? { @listed(kind, try value) }
+
+// The same, for any number of names that are joined by ~.
+fn Dictionary.phases(self, kind: Kind, value: read Word?) -> Phases<Text>? {
+  (try value).split('~').map(part => @listed(kind, part))
+}
 
 // What a listed place or movement is called when the opposite hand makes it.
 pub fn Dictionary.mirror_image(self, kind: Kind, name: Str) -> Text {

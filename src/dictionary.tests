@@ -15,9 +15,9 @@ test "a sign has a form and a length, and lines may come in any order" {
   dictionary = parse(
     "sign YO shape=B place=chest move=tap ms=200 # me\n\nsign X shape=5 place=side\ndefault ms=400\n{names}"
   )
-  expect dictionary.entry(word("YO")).form == Form { shape: "B", place: "chest", move: "tap" }
+  expect dictionary.entry(word("YO")).form == Form { shape: ["B"], place: ["chest"], move: "tap" }
   expect dictionary.entry(word("YO")).length == 200
-  expect dictionary.entry(word("X")).form == Form { shape: "5", place: "side", move: none }
+  expect dictionary.entry(word("X")).form == Form { shape: ["5"], place: ["side"], move: none }
   expect dictionary.entry(word("X")).length == 400
 }
 
@@ -103,4 +103,22 @@ test "the other hand has one job" {
     == "1:32 the other hand can't be both a mirror and a base"
   expect mistakes("sign A shape=B place=side ms=1 base-move=tap")
     == "1:42 a base hand needs base-shape="
+}
+
+test "a phase that's wrong or empty is reported at its own column" {
+  expect mistakes("sign A shape=B~Z") == "1:16 'Z' isn't among the dictionary's shapes"
+  expect mistakes("sign A shape=~B") == "1:14 a name is missing here"
+  expect mistakes("sign A shape=B place=side~") == "1:27 a name is missing here"
+  expect mistakes("sign A shape=B place=side ms=1 base-shape=B~~5") == "1:45 a name is missing here"
+}
+
+test "only a sign's shapes and places have phases" {
+  line = each(
+    "places x~y",
+    "default gaze=side~chest",
+    "sign A~B",
+    "sign A shape=B place=side move=tap~tap",
+    "faces sad\nsign A shape=B place=side ms=1 face=sad~sad",
+  )
+  expect mistakes(line).ends_with(" a name can't contain '~'")
 }

@@ -1,4 +1,6 @@
 // Decides what each hand does in a beat.
+import ./phases
+import ./phases { Phases }
 import ./score
 import ./score { Beat, Detail, Hands, Posture, Role, Sign }
 
@@ -45,15 +47,19 @@ spec fn is_taken(beat: Beat, conflicts: [Conflict], hand: Role, index: Int) -> B
   }
 }
 
-// A hand at rest stays at rest. Any other keeps its sign, its shape and its place, which are now
-// marked as held, and doesn't move.
+// A hand at rest stays at rest. Any other keeps its sign, its last shape and its last place, which
+// are now marked as held, and doesn't move.
 pub spec fn is_unchanged(before: Posture?, now: Posture?) -> Bool {
   was = before else return now is none
   now is some(posture)
     and is_kept(was.gloss, posture.gloss)
-    and is_kept(was.shape, posture.shape)
-    and is_kept(was.place, posture.place)
+    and keeps_last(was.shape, posture.shape)
+    and keeps_last(was.place, posture.place)
     and posture.move is none
+}
+
+spec fn keeps_last(before: Phases<Detail>, now: Phases<Detail>) -> Bool {
+  now.size == 1 and is_kept(before[before.size - 1], now[0])
 }
 
 spec fn is_kept(before: Detail, now: Detail) -> Bool {
@@ -108,9 +114,8 @@ fn unavailable_hand(beat: Beat, sign: Sign, postures: Hands<Posture?>) -> Role? 
 fn held(posture: Posture) -> Posture {
   Posture {
     gloss: Detail { ..posture.gloss, origin: :held },
-    shape: Detail { ..posture.shape, origin: :held },
-    place: Detail { ..posture.place, origin: :held },
+    shape: [Detail { ..phases.last(posture.shape), origin: :held }],
+    place: [Detail { ..phases.last(posture.place), origin: :held }],
     move: none,
-    position: posture.position,
   }
 }

@@ -16,6 +16,9 @@ pub const dictionary_text = """
   sign HOUSE shape=B place=front move=toward ms=500 mirror
   sign READ shape=1 place=front move=tap base-shape=B
   sign LEARN shape=5 place=chest base-shape=B base-place=contra base-move=away
+  sign GIVE shape=G~5 place=chest~ipsi
+  sign CARRY shape=1 place=a~b base-shape=B~G~B
+  sign SLIDE shape=1 place=front base-shape=B base-place=ipsi~contra
   """
 
 pub fn lexicon() -> dictionary.Dictionary { dictionary.parse(dictionary_text) }

@@ -1,7 +1,7 @@
 // Takes one example from its beats to the named rows and the messages that its author sees.
 import ./messages { hand_problems, has_problem_at, is_plain }
 import ./rows
-import ./rows { Sheet, shown, shows_hand }
+import ./rows { Sheet, shown, shows_hand, shows_posture, shows_rest }
 import ./score { Beat, Cue, Detail, Role, Side, Sign }
 import ./source { Problem }
 import ./tier
@@ -45,7 +45,7 @@ pub fn lay_out(label: Str, beats: [Beat], dominant: Side) -> Translation {
       every sign in beat.signs {
         has_problem_at(result.problems, sign.position)
           or every moment in result.sheet.times[i]..result.sheet.times[i + 1] {
-            shows_sign(result.sheet, moment, sign)
+            shows_sign(result.sheet, moment, sign, result.sheet.times[i], result.sheet.times[i + 1])
           }
       }
     }
@@ -70,8 +70,7 @@ pub fn lay_out(label: Str, beats: [Beat], dominant: Side) -> Translation {
     every i, beat in beats {
       every side: Side {
         every moment in result.sheet.times[i]..result.sheet.times[i + 1] {
-          is_wanted(beat, role_of(side, dominant))
-            or shows_hand(result.sheet.rows, side, moment, none)
+          is_wanted(beat, role_of(side, dominant)) or shows_rest(result.sheet.rows, side, moment)
         }
       }
     }
@@ -101,7 +100,7 @@ pub fn lay_out(label: Str, beats: [Beat], dominant: Side) -> Translation {
   // This carries what's known of the tiers over to the rows.
   prove every side: Side {
     every moment: Int {
-      shows_hand(named_rows, side, moment, expanded.hands.of(role_of(side, dominant)).at(moment))
+      shows_hand(named_rows, side, moment, expanded.hands.of(role_of(side, dominant)))
     }
   }
 
@@ -135,10 +134,10 @@ spec fn is_held_over(before: [Detail], now: [Detail]) -> Bool {
     and every i, detail in now { detail.value == before[i].value and detail.origin == :held }
 }
 
-spec fn shows_sign(sheet: Sheet, moment: Int, sign: Sign) -> Bool {
+spec fn shows_sign(sheet: Sheet, moment: Int, sign: Sign, start: Int, end: Int) -> Bool {
   every side: Side {
     if sign.postures.of(role_of(side, sheet.dominant)) is some(posture) {
-      shows_hand(sheet.rows, side, moment, posture)
+      shows_posture(sheet.rows, side, moment, posture, start, end)
     }
   }
 }

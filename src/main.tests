@@ -505,6 +505,25 @@ test "a named location serves the signs and the gaze after it, in its own exampl
   })
 }
 
+test "the dictionary's phases share a sign's length, and a hold keeps the last" with scenarios {
+  with_tool(() => {
+    output = run_csv(`GIVE/5 GIVE/5 {d _/1 _/1}`)
+    expect tier(output, "right sign") == "0,5,GIVE,written 5,10,GIVE,written 10,12,GIVE,held"
+    expect tier(output, "right shape")
+      == "0,2,G,dictionary 2,5,5,dictionary 5,7,G,dictionary 7,10,5,dictionary 10,12,5,held"
+  })
+}
+
+test "the longest sign is divided exactly" with scenarios {
+  with_tool(() => {
+    expect tier(run_csv("CARRY/9223372036854775807"), "left shape").words().list() == [
+      "0,3074457345618258602,B,dictionary",
+      "3074457345618258602,6148914691236517204,G,dictionary",
+      "6148914691236517204,9223372036854775807,B,dictionary",
+    ]
+  })
+}
+
 const sample_dictionary: [u8] = embed "../sample/dictionary.txt"
 const sample_examples: [u8] = embed "../sample/examples.txt"
 const readme: [u8] = embed "../README.md"

@@ -3,7 +3,7 @@ import ./dictionary
 import ./dictionary { Dictionary, Length }
 import ./locations { Locations }
 import ./phrasing { Step }
-import ./score { Beat, Cue, Detail, Origin, from_dictionary, written }
+import ./score { Beat, Cue, Detail, Origin, Role, Sign, from_dictionary, written }
 import ./signs
 import ./signs { Request }
 import ./source { Mistakes, Problem, Word }
@@ -77,10 +77,13 @@ fn beat(step: Step, lexicon: Dictionary, edit locations: Locations) -> Beat {
     shared_length(requests)
   }
 
+  wanted = requests.map(request => request.sign(lexicon))
+  for sign in wanted { check_length(sign, length) }
+
   Beat {
     length,
     length_origin,
-    signs: requests.map(request => request.sign(lexicon)),
+    signs: wanted,
     holds: step.holds,
     faces: faces(step, requests, lexicon),
     gaze,
@@ -144,6 +147,18 @@ fn shared_length(requests: [Request]) -> (Length, Origin) {
   if given is some(length) { return (length, :written) }
   slowest = requests.max_by(request => request.entry.length) else panic("a step has a sign")
   (slowest.entry.length, :dictionary)
+}
+
+// Each phase needs a millisecond of its own.
+fn check_length(sign: Sign, length: Length) {
+  for hand in Role.all {
+    posture = sign.postures.of(hand) else continue
+    count = max(posture.shape.size, posture.place.size)
+    if count > length {
+      message = "{length} ms is too short for the {count} phases of {sign.gloss}"
+      fail Problem { position: sign.position, message }
+    }
+  }
 }
 
 fn is_pause(word: Word) -> Bool { word.text.cut('/').0 == dictionary.pause }

@@ -62,3 +62,15 @@ test "a name isn't lost to a mistake earlier in its step" {
   expect mistakes("_ & ME@ana=a ME@ana") == "1:1 a pause can't be joined to anything"
   expect mistakes("<x=moon ME@ana=a> ME@ana") == "1:4 'moon' isn't among the dictionary's places"
 }
+
+test "each phase of either hand needs a millisecond" {
+  expect mistakes("GIVE/2 CARRY/3 CARRY/2/1h CARRY/2/2h GIVE@a/shape=B/1") == ""
+  expect mistakes("ME GIVE/1") == "1:4 1 ms is too short for the 2 phases of GIVE"
+  expect mistakes("CARRY/2") == "1:1 2 ms is too short for the 3 phases of CARRY"
+  expect mistakes("SLIDE/nd/1") == "1:1 1 ms is too short for the 2 phases of SLIDE"
+}
+
+test "a shared length can be too short, even for a sign that wouldn't be made" {
+  expect mistakes("ME/1 & GIVE") == "1:8 1 ms is too short for the 2 phases of GIVE"
+  expect mistakes(`ME {d GIVE/1}`) == "1:7 1 ms is too short for the 2 phases of GIVE"
+}

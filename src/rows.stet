@@ -1,11 +1,12 @@
 // The rows that are printed for an example, with one kind of detail in each.
+import ./phases
 import ./score { Beat, Cue, Detail, Posture, Side, written }
 import ./tier { Interval, Tier, is_rising }
-import ./timeline { Timeline }
+import ./timeline { Activity, Timeline }
 
 pub type Cell = Interval<List<Detail>>
 
-// The cells are in order, and each starts and ends where a beat does.
+// The cells are in order, and each starts and ends where a beat or a phase does.
 pub data Row { name: Text, cells: List<Cell> }
 
 // The face's row has a new cell whenever any expression starts or ends. `expressions` has each one
@@ -31,12 +32,42 @@ pub spec fn shown(rows: [Row], name: Str, moment: Int) -> [Detail] {
   row.at(moment)
 }
 
-// That side's four rows have this posture and nothing else. They're blank for a hand at rest.
-pub spec fn shows_hand(rows: [Row], side: Side, moment: Int, posture: Posture?) -> Bool {
-  is_just(shown(rows, "{side} sign", moment), posture?.gloss)
-    and is_just(shown(rows, "{side} shape", moment), posture?.shape)
-    and is_just(shown(rows, "{side} place", moment), posture?.place)
-    and is_just(shown(rows, "{side} move", moment), posture?.move)
+// That side's four rows have this posture and nothing else, in the phases that it has at this
+// moment if it lasts from `start` to `end`.
+pub spec fn shows_posture(
+  rows: [Row],
+  side: Side,
+  moment: Int,
+  posture: Posture,
+  start: Int,
+  end: Int,
+) -> Bool {
+  is_just(shown(rows, "{side} sign", moment), posture.gloss)
+    and is_just(
+      shown(rows, "{side} shape", moment),
+      phases.at(posture.shape, end - start, moment - start),
+    )
+    and is_just(
+      shown(rows, "{side} place", moment),
+      phases.at(posture.place, end - start, moment - start),
+    )
+    and is_just(shown(rows, "{side} move", moment), posture.move)
+}
+
+pub spec fn shows_rest(rows: [Row], side: Side, moment: Int) -> Bool {
+  shown(rows, "{side} sign", moment).is_empty()
+    and shown(rows, "{side} shape", moment).is_empty()
+    and shown(rows, "{side} place", moment).is_empty()
+    and shown(rows, "{side} move", moment).is_empty()
+}
+
+// That side's rows have what the hand's tier has at this moment.
+pub spec fn shows_hand(rows: [Row], side: Side, moment: Int, hand: Tier<Activity>) -> Bool {
+  match hand.interval_at(moment) {
+    some(interval) =>
+      shows_posture(rows, side, moment, interval.value.posture, interval.start, interval.end)
+    none => shows_rest(rows, side, moment)
+  }
 }
 
 spec fn is_just(details: [Detail], expected: Detail?) -> Bool {
@@ -63,9 +94,9 @@ pub fn of(beats: [Beat], timeline: Timeline, dominant: Side) -> List<Row> {
   claim every side: Side {
     every moment: Int {
       if side == dominant {
-        shows_hand(result, side, moment, timeline.hands.dominant.at(moment))
+        shows_hand(result, side, moment, timeline.hands.dominant)
       } else {
-        shows_hand(result, side, moment, timeline.hands.non_dominant.at(moment))
+        shows_hand(result, side, moment, timeline.hands.non_dominant)
       }
     }
   }
@@ -131,7 +162,7 @@ spec fn counterpart(row: Int) -> Int {
   }
 }
 
-fn hand_on(side: Side, timeline: Timeline, dominant: Side) -> read Tier<Posture> {
+fn hand_on(side: Side, timeline: Timeline, dominant: Side) -> read Tier<Activity> {
   timeline.hands.of(if side == dominant { :dominant } else { :non_dominant })
 }
 
@@ -154,13 +185,35 @@ fn beat_row(name: Str, times: [Int], details: fn(Int) -> List<Detail>) -> Row {
   Row { name, cells }
 }
 
-fn hand_rows(side: Side, hand: Tier<Posture>) -> List<Row> {
+fn hand_rows(side: Side, hand: Tier<Activity>) -> List<Row> {
   [
-    tier_row("{side} sign", hand, posture => [posture.gloss]),
-    tier_row("{side} shape", hand, posture => [posture.shape]),
-    tier_row("{side} place", hand, posture => [posture.place]),
-    tier_row("{side} move", hand, posture => if posture.move is some(move) { [move] } else { [] }),
+    tier_row("{side} sign", hand, activity => [activity.posture.gloss]),
+    phase_row("{side} shape", hand, posture => posture.shape),
+    phase_row("{side} place", hand, posture => posture.place),
+    tier_row("{side} move", hand, activity => if activity.posture.move is some(move) {
+      [move]
+    } else {
+      []
+    }),
   ]
+}
+
+// A row with a cell for each phase of each interval.
+fn phase_row(name: Str, hand: Tier<Activity>, phases_of: fn(Posture) -> [Detail]) -> Row {
+  var cells = List<Cell>()
+  for interval in hand.intervals {
+    details = phases_of(interval.value.posture)
+    length = interval.end - interval.start
+    for k, detail in details {
+      cells.push(Cell {
+        start: interval.start + phases.offset(k, details.size, length),
+        end: interval.start + phases.offset(k + 1, details.size, length),
+        value: [detail],
+      })
+    }
+  }
+
+  Row { name, cells }
 }
 
 // A row with a cell for each interval that has details.

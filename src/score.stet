@@ -1,6 +1,7 @@
 // An example as a list of beats, with every detail filled in. The notation is read into these
 // types, and the tiers are made from them.
 import ./dictionary { Length }
+import ./phases { Phases }
 import ./source { Position }
 
 // Where a detail came from. All but `written` are inherited.
@@ -18,8 +19,8 @@ pub fn written(value: Str) -> Detail {
 
 pub fn from_dictionary(value: Str) -> Detail { Detail { value, origin: :dictionary } }
 
-// What one hand is doing. `position` is that of its sign, and tells a sign from its repetition.
-pub data Posture { gloss: Detail, shape: Detail, place: Detail, move: Detail?, position: Position }
+// What one hand does during a beat.
+pub data Posture { gloss: Detail, shape: Phases<Detail>, place: Phases<Detail>, move: Detail? }
 
 pub type Side = right | left
 
@@ -60,7 +61,7 @@ pub fn Sign.needs(self, hand: Role) -> Bool { @postures.of(hand) is not none }
 // for it, so two spans in a row stay two intervals. A default has none.
 pub data Cue { detail: Detail, position: Position? }
 
-// A stretch of time in which nothing changes. Its signs are made at once, and a pause has none.
+// A stretch of time in which only phases change. Its signs are made at once, and a pause has none.
 pub data Beat {
   length: Length,
   length_origin: Origin,

@@ -2,6 +2,7 @@
 import ./dictionary
 import ./dictionary { Dictionary, Entry, Kind, Length, OtherHand }
 import ./locations { Locations }
+import ./phases { Phases }
 import ./score { Detail, Hands, Origin, Posture, Role, Sign, from_dictionary, written }
 import ./source
 import ./source { Word }
@@ -66,16 +67,16 @@ fn is_number(word: Word) -> Bool {
 pub fn Request.sign(self, lexicon: Dictionary) -> Sign {
   // The leading hand has every detail that was written, and the dictionary's shape if none was.
   claim result.postures.of(@lead) is some(posture)
-    and posture.shape.value == (@shape else @entry.form.shape)
-    and (if @shape is some(shape) { posture.shape == written(shape) })
-    and (if @place is some(place) { posture.place == place })
+    and (if @shape is none { posture.shape.map(phase => phase.value) == @entry.form.shape })
+    and (if @shape is some(shape) { posture.shape == [written(shape)] })
+    and (if @place is some(place) { posture.place == [place] })
     and (if @move is some(move) { posture.move == written(move) })
 
   // Neither hand has a detail that's marked as written and wasn't.
   claim every role: Role {
     if result.postures.of(role) is some(posture) {
-      is_honest(posture.shape, @shape)
-        and is_honest(posture.place, @place?.value)
+      posture.shape.all(phase => is_honest(phase, @shape))
+        and posture.place.all(phase => is_honest(phase, @place?.value))
         and is_honest(posture.move, @move)
     }
   }
@@ -106,10 +107,9 @@ fn Request.leading_posture(self, lexicon: Dictionary) -> Posture {
   form = @entry.form
   Posture {
     gloss: written(@gloss.text),
-    shape: @shape.map(written) else from_dictionary(form.shape),
-    place: @place else @inherit(:place, form.place, lexicon),
+    shape: if @shape is some(shape) { [written(shape)] } else { form.shape.map(from_dictionary) },
+    place: if @place is some(place) { [place] } else { @inherit_places(form.place, lexicon) },
     move: @move.map(written) else form.move.map(move => @inherit(:move, move, lexicon)),
-    position: @gloss.position,
   }
 }
 
@@ -122,17 +122,15 @@ fn Request.other_posture(self, lead: Posture, lexicon: Dictionary) -> Posture? {
     :unused => none
     :mirror => Posture {
       gloss,
-      shape: mirrored(lead.shape.value),
-      place: mirrored(lexicon.mirror_image(:place, lead.place.value)),
+      shape: lead.shape.map(shape => mirrored(shape.value)),
+      place: lead.place.map(place => mirrored(lexicon.mirror_image(:place, place.value))),
       move: lead.move.map(move => mirrored(lexicon.mirror_image(:move, move.value))),
-      position: lead.position,
     }
     :base(base) => Posture {
       gloss,
-      shape: from_dictionary(base.shape),
-      place: base.place.map(place => @inherit(:place, place, lexicon)) else lead.place,
+      shape: base.shape.map(from_dictionary),
+      place: base.place.map(places => @inherit_places(places, lexicon)) else lead.place,
       move: base.move.map(move => @inherit(:move, move, lexicon)),
-      position: lead.position,
     }
   }
 }
@@ -143,6 +141,10 @@ fn Request.inherit(self, kind: Kind, name: Str, lexicon: Dictionary) -> Detail {
     :dominant => from_dictionary(name)
     :non_dominant => from_dictionary(lexicon.mirror_image(kind, name))
   }
+}
+
+fn Request.inherit_places(self, places: Phases<Text>, lexicon: Dictionary) -> Phases<Detail> {
+  places.map(place => @inherit(:place, place, lexicon))
 }
 
 fn mirrored(value: Str) -> Detail { Detail { value, origin: :mirrored } }

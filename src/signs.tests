@@ -7,9 +7,9 @@ fn request(text: Str) -> Request {
 
 fn describe(hand: Posture?) -> Text {
   posture = hand else return "unused"
-  var details: List<Detail> = [posture.shape, posture.place]
-  if posture.move is some(move) { details.push(move) }
-  details.map(detail => "{detail.value}:{detail.origin}").join(" ")
+  var details: List<List<Detail>> = [posture.shape, posture.place]
+  if posture.move is some(move) { details.push([move]) }
+  details.map(detail => detail.map(phase => "{phase.value}:{phase.origin}").join("~")).join(" ")
 }
 
 fn postures(text: Str) -> Hands<Posture?> { request(text).sign(helpers.lexicon()).postures }
@@ -76,4 +76,12 @@ test "a wrong detail is reported at its own column" {
   expect mistake("ME/50/60") == "1:7 the length is given twice"
   expect mistake("ME/0").starts_with("1:4 '0' isn't a length")
   expect mistake("ME/fast").ends_with("but found 'fast'")
+}
+
+test "each of the dictionary's phases is reflected, mirrored or followed" {
+  expect dominant("GIVE") == "G:dictionary~5:dictionary chest:dictionary~ipsi:dictionary"
+  expect non_dominant("GIVE/nd") == "G:dictionary~5:dictionary chest:dictionary~contra:dictionary"
+  expect non_dominant("GIVE/2h") == "G:mirrored~5:mirrored chest:mirrored~contra:mirrored"
+  expect non_dominant("CARRY") == "B:dictionary~G:dictionary~B:dictionary a:dictionary~b:dictionary"
+  expect dominant("SLIDE/nd") == "B:dictionary contra:dictionary~ipsi:dictionary"
 }

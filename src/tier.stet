@@ -21,8 +21,10 @@ pub proof fn one_value_at_a_time<T: Equal + Copy>(tier: Tier<T>, moment: Int) {
 }
 
 // What the tier has at this moment.
-pub spec fn Tier.at(self, moment: Int) -> T? {
-  @intervals.first_where(interval => interval.start <= moment < interval.end)?.value
+pub spec fn Tier.at(self, moment: Int) -> T? { @interval_at(moment)?.value }
+
+pub spec fn Tier.interval_at(self, moment: Int) -> Interval<T>? {
+  @intervals.first_where(interval => interval.start <= moment < interval.end)
 }
 
 pub spec fn is_rising(times: [Int]) -> Bool {

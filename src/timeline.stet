@@ -6,11 +6,15 @@ import ./score { Beat, Cue, Hands, Posture, Role }
 import ./tier
 import ./tier { Tier, is_rising }
 
+// `beat` tells a sign from its repetition, so that each has its own interval to share among its
+// phases. A hold has none, and is one interval for as long as it lasts.
+pub data Activity { posture: Posture, beat: Int? }
+
 // Beat i lasts from `times[i]` to `times[i + 1]`, and has `outcomes[i]`.
 pub data Timeline {
   times: List<Int>,
   outcomes: List<Outcome>,
-  hands: Hands<Tier<Posture>>,
+  hands: Hands<Tier<Activity>>,
   face: Tier<List<Cue>>,
   gaze: Tier<Cue>,
 }
@@ -35,8 +39,8 @@ pub fn expand(beats: [Beat]) -> Timeline {
         every moment in result.times[i]..result.times[i + 1] {
           if beat.is_held(hand) {
             is_unchanged(
-              result.hands.of(hand).at(result.times[i] - 1),
-              result.hands.of(hand).at(moment),
+              result.hands.of(hand).at(result.times[i] - 1)?.posture,
+              result.hands.of(hand).at(moment)?.posture,
             )
           }
         }
@@ -49,8 +53,9 @@ pub fn expand(beats: [Beat]) -> Timeline {
     result.outcomes.size == beats.size and every i, beat in beats {
       accounts_for_signs(beat, result.outcomes[i])
         and every moment in result.times[i]..result.times[i + 1] {
-          result.hands.dominant.at(moment) == result.outcomes[i].postures.dominant
-            and result.hands.non_dominant.at(moment) == result.outcomes[i].postures.non_dominant
+          result.hands.dominant.at(moment)?.posture == result.outcomes[i].postures.dominant
+            and result.hands.non_dominant.at(moment)?.posture
+              == result.outcomes[i].postures.non_dominant
         }
     }
   }
@@ -74,14 +79,19 @@ pub fn expand(beats: [Beat]) -> Timeline {
   times = boundaries(beats)
   outcomes = perform_all(beats)
   tiers = Hands {
-    dominant: tier.of(times, outcomes.map(outcome => outcome.postures.dominant)),
-    non_dominant: tier.of(times, outcomes.map(outcome => outcome.postures.non_dominant)),
+    dominant: tier.of(times, activities(beats, outcomes, :dominant)),
+    non_dominant: tier.of(times, activities(beats, outcomes, :non_dominant)),
   }
 
   face =
     tier.of(times, beats.map(beat => if beat.faces.is_empty() { none } else { some(beat.faces) }))
   gaze = tier.of(times, beats.map(beat => beat.gaze))
   Timeline { times, outcomes, hands: tiers, face, gaze }
+}
+
+fn activities(beats: [Beat], outcomes: [Outcome], hand: Role) -> List<Activity?> {
+  List.filled_by(beats.size, i => outcomes[i].postures.of(hand)
+    .map(posture => Activity { posture, beat: if beats[i].is_held(hand) { none } else { i } }))
 }
 
 // The first beat starts at 0, and each lasts for its length and ends where the next one starts.
