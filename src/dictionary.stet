@@ -197,6 +197,10 @@ pub fn Dictionary.mirror_image(self, kind: Kind, name: Str) -> Text {
   @names.get((kind, copy name)) else panic("only listed names get into a sign")
 }
 
+pub spec fn Dictionary.reflects(self, kind: Kind, name: Text, image: Text) -> Bool {
+  @names.get((kind, name)) == image
+}
+
 pub fn Dictionary.entry(self, word: Word) -> Entry {
   gloss = word.name()
   if @entries.get(gloss) is some(entry) { return entry }

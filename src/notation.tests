@@ -74,3 +74,15 @@ test "a shared length can be too short, even for a sign that wouldn't be made" {
   expect mistakes("ME/1 & GIVE") == "1:8 1 ms is too short for the 2 phases of GIVE"
   expect mistakes(`ME {d GIVE/1}`) == "1:7 1 ms is too short for the 2 phases of GIVE"
 }
+
+test "phases give names from left to right, even after one that's wrong" {
+  expect mistakes("ME@ana=a~b~ana <ana ME>") == ""
+  expect mistakes("ME@ana~ana=a").starts_with("1:4 'ana' isn't among")
+  expect mistakes("ME@ana=a~ana=b") == "1:10 'ana' already names a in this example"
+  expect mistakes("ME@x=moon~ana=a ME@ana") == "1:6 'moon' isn't among the dictionary's places"
+}
+
+test "only a sign's shape and place have phases" {
+  example = each("ME~ME", "ME/move=tap~flap", "<a~b ME>", "<x~y=a ME>", "[sad~question ME]")
+  expect mistakes(example).ends_with(" a name can't contain '~'")
+}

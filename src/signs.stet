@@ -1,18 +1,21 @@
-// One written sign, such as BIRD@a/shape=5/600, and what it asks of the hands.
+// One written sign, such as BIRD@a~b/shape=5/600, and what it asks of the hands.
 import ./dictionary
 import ./dictionary { Dictionary, Entry, Kind, Length, OtherHand }
 import ./locations { Locations }
 import ./phases { Phases }
 import ./score { Detail, Hands, Origin, Posture, Role, Sign, from_dictionary, written }
 import ./source
-import ./source { Word }
+import ./source { Problem, Word }
+
+// A shape or a place as it was written. A phase that was left empty is none.
+pub type Given = Phases<Detail?>
 
 // A sign's entry in the dictionary, and whatever was written after its gloss.
 pub data Request {
   gloss: Word,
   entry: Entry,
-  shape: Text?,
-  place: Detail?,
+  shape: Given?,
+  place: Given?,
   move: Text?,
   length: Length?,
   lead: Role,
@@ -32,7 +35,7 @@ pub fn parse(
   (gloss, location) = parts[0].cut('@')
 
   // This comes first, so that a name that's given here isn't lost to a mistake in the gloss.
-  place = location.map(given => locations.resolve(given, lexicon))
+  place = location.map(given => parse_phases(given, part => locations.resolve(part, lexicon)))
   entry = lexicon.entry(gloss)
 
   lengths = parts[1..].filter(is_number)
@@ -42,10 +45,20 @@ pub fn parse(
   ])
   if options.has("1h") and options.has("2h") { fail word.problem("a sign can't be both 1h and 2h") }
 
+  shape = options.get("shape=")
+    .map(given => parse_phases(given, part => written(lexicon.listed(:shape, part))))
+  if place is some(given) {
+    check_inheritance(gloss, :place, given, entry.form.place.size)
+  }
+
+  if shape is some(given) {
+    check_inheritance(gloss, :shape, given, entry.form.shape.size)
+  }
+
   Request {
     gloss,
     entry,
-    shape: lexicon.option(:shape, options.get("shape=")),
+    shape,
     place,
     move: lexicon.option(:move, options.get("move=")),
     length: lengths.first().map(length => dictionary.parse_length(length)),
@@ -60,23 +73,54 @@ pub fn parse(
   }
 }
 
+// Fails with the first mistake, but reads on past it, since a later phase may name a location.
+fn parse_phases(word: Word, parse_phase: fn(Word) -> Detail fails Problem) -> Given {
+  if not word.text.has('~') { return [parse_phase(word)] }
+
+  var given = List<Detail?>(), problems = List<Problem>()
+  for part in word.split('~') {
+    if part.text.is_empty() {
+      given.push(none)
+    } else {
+      given.push(parse_phase(part)) catch problem { problems.push(problem) }
+    }
+  }
+
+  if problems.first() is some(problem) { fail problem }
+  given
+}
+
+// An empty phase takes the dictionary's of the same number, so the two have to line up.
+fn check_inheritance(gloss: Word, kind: Kind, given: Given, usual_count: Int) {
+  if not given.has(none) { return }
+  if given.all(phase => phase is none) {
+    fail gloss.problem(
+      "{gloss.text} can't inherit every phase of its {kind.name}: write at least one"
+    )
+  }
+
+  if given.size != usual_count {
+    counts = "it has {given.size} phases here, and {usual_count} in the dictionary"
+    fail gloss.problem("{gloss.text} can't inherit a phase of its {kind.name}: {counts}")
+  }
+}
+
 fn is_number(word: Word) -> Bool {
   not word.text.is_empty() and word.text.chars.all(c => c.is_digit())
 }
 
 pub fn Request.sign(self, lexicon: Dictionary) -> Sign {
-  // The leading hand has every detail that was written, and the dictionary's shape if none was.
+  // The leading hand has every detail and phase that was written, and the dictionary's otherwise.
   claim result.postures.of(@lead) is some(posture)
-    and (if @shape is none { posture.shape.map(phase => phase.value) == @entry.form.shape })
-    and (if @shape is some(shape) { posture.shape == [written(shape)] })
-    and (if @place is some(place) { posture.place == [place] })
+    and @is_filled(:shape, posture.shape, @shape, @entry.form.shape, lexicon)
+    and @is_filled(:place, posture.place, @place, @entry.form.place, lexicon)
     and (if @move is some(move) { posture.move == written(move) })
 
   // Neither hand has a detail that's marked as written and wasn't.
   claim every role: Role {
     if result.postures.of(role) is some(posture) {
-      posture.shape.all(phase => is_honest(phase, @shape))
-        and posture.place.all(phase => is_honest(phase, @place?.value))
+      are_honest(posture.shape, @shape)
+        and are_honest(posture.place, @place)
         and is_honest(posture.move, @move)
     }
   }
@@ -99,6 +143,35 @@ pub fn Request.sign(self, lexicon: Dictionary) -> Sign {
   Sign { gloss: @gloss.text, position: @gloss.position, postures }
 }
 
+spec fn Request.is_filled(
+  self,
+  kind: Kind,
+  shown: [Detail],
+  given: Given?,
+  usual: [Text],
+  lexicon: Dictionary,
+) -> Bool {
+  shown.size == (given?.size else usual.size) and every k, phase in shown {
+    if given_phase(given, k) is some(detail) {
+      phase == detail
+    } else {
+      phase.origin == :dictionary
+        and usual.get(k) is some(name)
+        and if kind == :place and @lead == :non_dominant {
+          lexicon.reflects(kind, name, phase.value)
+        } else {
+          phase.value == name
+        }
+    }
+  }
+}
+
+spec fn given_phase(given: Given?, index: Int) -> Detail? { try (try given).get(index) }
+
+spec fn are_honest(shown: [Detail], given: Given?) -> Bool {
+  every k, phase in shown { is_honest(phase, given_phase(given, k)?.value) }
+}
+
 spec fn is_honest(shown: Detail?, given: Text?) -> Bool {
   if shown is some(detail) and detail.origin == :written { given == detail.value } else { true }
 }
@@ -107,8 +180,8 @@ fn Request.leading_posture(self, lexicon: Dictionary) -> Posture {
   form = @entry.form
   Posture {
     gloss: written(@gloss.text),
-    shape: if @shape is some(shape) { [written(shape)] } else { form.shape.map(from_dictionary) },
-    place: if @place is some(place) { [place] } else { @inherit_places(form.place, lexicon) },
+    shape: @fill(:shape, @shape, form.shape, lexicon),
+    place: @fill(:place, @place, form.place, lexicon),
     move: @move.map(written) else form.move.map(move => @inherit(:move, move, lexicon)),
   }
 }
@@ -129,22 +202,29 @@ fn Request.other_posture(self, lead: Posture, lexicon: Dictionary) -> Posture? {
     :base(base) => Posture {
       gloss,
       shape: base.shape.map(from_dictionary),
-      place: base.place.map(places => @inherit_places(places, lexicon)) else lead.place,
+      place: base.place.map(places => @fill(:place, none, places, lexicon)) else lead.place,
       move: base.move.map(move => @inherit(:move, move, lexicon)),
     }
   }
 }
 
-// The dictionary describes a sign as the dominant hand leads it. Led by the other, it's reflected.
-fn Request.inherit(self, kind: Kind, name: Str, lexicon: Dictionary) -> Detail {
-  match @lead {
-    :dominant => from_dictionary(name)
-    :non_dominant => from_dictionary(lexicon.mirror_image(kind, name))
-  }
+// The phases that were written, with the dictionary's for those that were left empty or out.
+fn Request.fill(
+  self,
+  kind: Kind,
+  given: Given?,
+  usual: Phases<Text>,
+  lexicon: Dictionary,
+) -> Phases<Detail> {
+  typed = given else return usual.map(name => @inherit(kind, name, lexicon))
+  List.filled_by(typed.size, k => typed[k] else @inherit(kind, usual[k], lexicon))
 }
 
-fn Request.inherit_places(self, places: Phases<Text>, lexicon: Dictionary) -> Phases<Detail> {
-  places.map(place => @inherit(:place, place, lexicon))
+// The dictionary describes a sign as the dominant hand leads it. Led by the other, its places and
+// movements are reflected.
+fn Request.inherit(self, kind: Kind, name: Str, lexicon: Dictionary) -> Detail {
+  if @lead == :dominant or kind == :shape { return from_dictionary(name) }
+  from_dictionary(lexicon.mirror_image(kind, name))
 }
 
 fn mirrored(value: Str) -> Detail { Detail { value, origin: :mirrored } }

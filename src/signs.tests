@@ -85,3 +85,30 @@ test "each of the dictionary's phases is reflected, mirrored or followed" {
   expect non_dominant("CARRY") == "B:dictionary~G:dictionary~B:dictionary a:dictionary~b:dictionary"
   expect dominant("SLIDE/nd") == "B:dictionary contra:dictionary~ipsi:dictionary"
 }
+
+test "what's written replaces all of the dictionary's phases, for that detail alone" {
+  expect dominant("GIVE@a") == "G:dictionary~5:dictionary a:written"
+  expect dominant("GIVE/shape=1~1~B")
+    == "1:written~1:written~B:written chest:dictionary~ipsi:dictionary"
+}
+
+test "an empty phase takes the dictionary's, and only that one is reflected" {
+  expect dominant("GIVE@~b/shape=B~") == "B:written~5:dictionary chest:dictionary~b:written"
+  expect non_dominant("GIVE@ipsi~/nd/shape=B") == "B:written ipsi:written~contra:dictionary"
+  expect non_dominant("CARRY@~chest").ends_with(" a:dictionary~chest:written")
+}
+
+test "to inherit takes as many phases as the dictionary has, and one that's written" {
+  expect mistake("GIVE@a~~b")
+    == "1:1 GIVE can't inherit a phase of its place: it has 3 phases here, and 2 in the dictionary"
+  expect mistake("CARRY/shape=B~")
+    == "1:1 CARRY can't inherit a phase of its shape: it has 2 phases here, and 1 in the dictionary"
+  expect mistake("GIVE@~") == "1:1 GIVE can't inherit every phase of its place: write at least one"
+  expect mistake("GIVE/shape=") == "1:12 a name is missing here"
+}
+
+test "a wrong phase is reported at its own column" {
+  expect mistake("ME@a~moon~sun").starts_with("1:6 'moon' isn't among")
+  expect mistake("ME@a~ana=~b") == "1:10 a name is missing here"
+  expect mistake("GIVE/shape=~Z") == "1:13 'Z' isn't among the dictionary's shapes"
+}

@@ -1,0 +1,197 @@
+// These tests run the real main on signs that have phases.
+import server/scenarios { CommandResult, run_command }
+import ./main
+
+const verbs = """
+  shapes 1 5 B O
+  places pecho centro a b ipsi/contra
+  moves arco
+  faces pregunta
+  default ms=400
+  sign YO shape=1 place=pecho ms=200
+  sign IR shape=1 place=centro move=arco
+  sign DAR shape=O~5 place=pecho~ipsi
+  sign ABRIR shape=O~B place=centro~ipsi mirror
+  sign LLEVAR shape=1 place=centro base-shape=B~O
+  """
+
+fn run(examples: Str, format: Str = "csv", dictionary: Str = verbs) -> CommandResult {
+  var output = CommandResult {}
+  scenarios.run(main.main, autostart: false, files: [("dict", dictionary)], () => {
+    output = run_command("dict --format {format}", input: examples)
+  })
+
+  output
+}
+
+test "a sign travels between places, which it may name on the way" with scenarios {
+  expected = """
+    example,dominant,tier,start_ms,end_ms,value,origin,named
+    1,right,gloss,0,500,IR,written,
+    1,right,length,0,500,500,written,
+    1,right,right sign,0,500,IR,written,
+    1,right,right shape,0,500,1,dictionary,
+    1,right,right place,0,166,a,written,casa
+    1,right,right place,166,333,b,written,
+    1,right,right place,333,500,a,written,casa
+    1,right,right move,0,500,arco,dictionary,
+    1,right,face,0,500,pregunta,written,
+
+    """
+  expect run("(1) [pregunta IR@casa=a~b~casa/500]\n") == CommandResult { stdout: expected }
+}
+
+test "an empty phase is inherited, and keeps the dictionary's mark" with scenarios {
+  expected = """
+    example,dominant,tier,start_ms,end_ms,value,origin,named
+    2,right,gloss,0,400,DAR,written,
+    2,right,gloss,400,800,DAR,written,
+    2,right,length,0,400,400,dictionary,
+    2,right,length,400,800,400,dictionary,
+    2,right,right sign,0,400,DAR,written,
+    2,right,right sign,400,800,DAR,written,
+    2,right,right shape,0,200,O,dictionary,
+    2,right,right shape,200,400,5,dictionary,
+    2,right,right shape,400,600,O,dictionary,
+    2,right,right shape,600,800,B,written,
+    2,right,right place,0,200,pecho,dictionary,
+    2,right,right place,200,400,b,written,
+    2,right,right place,400,800,a,written,
+
+    """
+  expect run("(2) DAR@~b DAR@a/shape=~B\n") == CommandResult { stdout: expected }
+}
+
+test "a mirroring hand mirrors each phase, and is held in the last" with scenarios {
+  expected = """
+    example,dominant,tier,start_ms,end_ms,value,origin,named
+    3,left,gloss,0,400,ABRIR,written,
+    3,left,gloss,400,800,DAR,written,
+    3,left,length,0,400,400,dictionary,
+    3,left,length,400,800,400,dictionary,
+    3,left,right sign,0,400,ABRIR,dictionary,
+    3,left,right sign,400,800,ABRIR,held,
+    3,left,right shape,0,200,O,mirrored,
+    3,left,right shape,200,400,B,mirrored,
+    3,left,right shape,400,800,B,held,
+    3,left,right place,0,200,centro,mirrored,
+    3,left,right place,200,400,contra,mirrored,
+    3,left,right place,400,800,contra,held,
+    3,left,left sign,0,400,ABRIR,written,
+    3,left,left sign,400,800,DAR,written,
+    3,left,left shape,0,200,O,dictionary,
+    3,left,left shape,200,400,B,dictionary,
+    3,left,left shape,400,600,O,dictionary,
+    3,left,left shape,600,800,5,dictionary,
+    3,left,left place,0,200,centro,dictionary,
+    3,left,left place,200,400,ipsi,dictionary,
+    3,left,left place,400,600,a,written,
+    3,left,left place,600,800,ipsi,dictionary,
+
+    """
+  expect run("(3) /left ABRIR \{nd DAR@a~}\n") == CommandResult { stdout: expected }
+}
+
+test "each hand's shape and place are divided separately" with scenarios {
+  expected = """
+    example,dominant,tier,start_ms,end_ms,value,origin,named
+    4,right,gloss,0,300,DAR,written,
+    4,right,gloss,0,300,IR,written,
+    4,right,gloss,300,700,LLEVAR,written,
+    4,right,length,0,300,300,written,
+    4,right,length,300,700,400,dictionary,
+    4,right,right sign,0,300,IR,written,
+    4,right,right sign,300,700,LLEVAR,written,
+    4,right,right shape,0,300,1,dictionary,
+    4,right,right shape,300,700,1,dictionary,
+    4,right,right place,0,100,a,written,
+    4,right,right place,100,200,a,written,
+    4,right,right place,200,300,b,written,
+    4,right,right place,300,500,a,written,
+    4,right,right place,500,700,b,written,casa
+    4,right,right move,0,300,arco,dictionary,
+    4,right,left sign,0,300,DAR,written,
+    4,right,left sign,300,700,LLEVAR,dictionary,
+    4,right,left shape,0,150,O,dictionary,
+    4,right,left shape,150,300,5,dictionary,
+    4,right,left shape,300,500,B,dictionary,
+    4,right,left shape,500,700,O,dictionary,
+    4,right,left place,0,150,contra,written,
+    4,right,left place,150,300,contra,dictionary,
+    4,right,left place,300,500,a,written,
+    4,right,left place,500,700,b,written,casa
+
+    """
+  expect run("(4) DAR@contra~/nd & IR@a~a~b/300 LLEVAR@a~casa=b\n")
+    == CommandResult { stdout: expected }
+}
+
+test "the chart has a column for each phase" with scenarios {
+  expected = """
+    Written: x   Inherited: (x) from the dictionary, (~x) mirrored, (=x) held
+
+    (5) right hand dominant
+    ms           0      100 150 200 300      500
+    gloss        |DAR --------------|YO      |
+    length       |300 --------------|(200)   |
+    right sign   |DAR --------------|(=DAR)  |
+    right shape  |(O) ------|(5) ---|(=5)    |
+    right place  |pecho |centro |b  |(=b)    |
+    right move
+    left sign                       |YO      |
+    left shape                      |(1)     |
+    left place                      |(pecho) |
+    left move
+    face
+    gaze
+
+
+    """
+  expect run("(5) DAR@pecho~centro~b/300 \{d YO/nd}\n", format: "chart")
+    == CommandResult { stdout: expected }
+}
+
+test "a sign that's too short for its phases is reported, and its example is skipped"
+    with scenarios {
+  expected = """
+    example,dominant,tier,start_ms,end_ms,value,origin,named
+    7,right,gloss,0,2,IR,written,
+    7,right,length,0,2,2,written,
+    7,right,right sign,0,2,IR,written,
+    7,right,right shape,0,2,1,dictionary,
+    7,right,right place,0,1,a,written,
+    7,right,right place,1,2,b,written,
+    7,right,right move,0,2,arco,dictionary,
+
+    """
+  expect run("(6) YO IR@a~b~a/2\n(7) IR@a~b/2\n") == CommandResult {
+    exit_code: 1,
+    stdout: expected,
+    stderr: "<stdin>:1:8: 2 ms is too short for the 3 phases of IR\n",
+  }
+}
+
+test "a phase that can't be inherited is reported, and its example is skipped" with scenarios {
+  expected = """
+    example,dominant,tier,start_ms,end_ms,value,origin,named
+    9,right,gloss,0,200,YO,written,
+    9,right,length,0,200,200,dictionary,
+    9,right,right sign,0,200,YO,written,
+    9,right,right shape,0,200,1,dictionary,
+    9,right,right place,0,200,pecho,dictionary,
+
+    """
+  expect run("(8) DAR@a~~b\n(9) YO\n") == CommandResult {
+    exit_code: 1,
+    stdout: expected,
+    stderr: "<stdin>:1:5: DAR can't inherit a phase of its place: it has 3 phases here, and 2 in the dictionary\n",
+  }
+}
+
+test "a misspelled phase in the dictionary stops the run" with scenarios {
+  expect run("YO\n", dictionary: "{verbs}\nsign VER shape=1 place=pecho~cenrto\n")
+    == CommandResult {
+      exit_code: 2,
+      stderr: "dict:11:30: 'cenrto' isn't among the dictionary's places\n",
+    }
+}
