@@ -3,7 +3,7 @@ import ./dictionary
 import ./dictionary { Dictionary, Length }
 import ./locations { Locations }
 import ./phrasing { Step }
-import ./score { Beat, Cue, Detail, Origin, Role, Sign, from_dictionary, written }
+import ./score { Beat, Cue, Detail, Origin, Posture, Sign, from_dictionary, written }
 import ./signs
 import ./signs { Request }
 import ./source { Mistakes, Problem, Word }
@@ -151,14 +151,16 @@ fn shared_length(requests: [Request]) -> (Length, Origin) {
 
 // Each phase needs a millisecond of its own.
 fn check_length(sign: Sign, length: Length) {
-  for hand in Role.all {
-    posture = sign.postures.of(hand) else continue
-    count = max(posture.shape.size, posture.place.size)
-    if count > length {
-      message = "{length} ms is too short for the {count} phases of {sign.gloss}"
-      fail Problem { position: sign.position, message }
-    }
+  count = max(most_phases(sign.postures.dominant), most_phases(sign.postures.non_dominant))
+  if count > length {
+    message = "{length} ms is too short for the {count} phases of {sign.gloss}"
+    fail Problem { position: sign.position, message }
   }
+}
+
+fn most_phases(hand: read Posture?) -> Int {
+  posture = hand else return 0
+  max(posture.shape.size, posture.place.size)
 }
 
 fn is_pause(word: Word) -> Bool { word.text.cut('/').0 == dictionary.pause }

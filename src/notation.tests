@@ -67,6 +67,7 @@ test "each phase of either hand needs a millisecond" {
   expect mistakes("GIVE/2 CARRY/3 CARRY/2/1h CARRY/2/2h GIVE@a/shape=B/1") == ""
   expect mistakes("ME GIVE/1") == "1:4 1 ms is too short for the 2 phases of GIVE"
   expect mistakes("CARRY/2") == "1:1 2 ms is too short for the 3 phases of CARRY"
+  expect mistakes("CARRY/1") == "1:1 1 ms is too short for the 3 phases of CARRY"
   expect mistakes("SLIDE/nd/1") == "1:1 1 ms is too short for the 2 phases of SLIDE"
 }
 
