@@ -9,10 +9,19 @@ type Place = chest | ipsi | contra
 type Move = tap | toward | away
 type Face = question | sad | neutral
 type Length = Int where 1 <= it <= 2000
+type Phases<T> = List<T> where 1 <= it.size <= 4
 
-data Entry { shape: Shape, place: Place, move: Move?, ms: Length?, other: Other, face: Face? }
+data Entry {
+  shape: Phases<Shape>,
+  place: Phases<Place>,
+  move: Move?,
+  ms: Length?,
+  other: Other,
+  face: Face?,
+}
+
 type Other = unused | mirror | base(Base)
-data Base { shape: Shape, place: Place?, move: Move? }
+data Base { shape: Phases<Shape>, place: Phases<Place>?, move: Move? }
 
 // It has an entry for each Gloss. The rest are its defaults.
 pub type Dictionary { entries: [Entry; 3], ms: Length?, face: Face?, gaze: Place? }
@@ -39,8 +48,8 @@ data Sign {
   gloss: Gloss,
   count: Count,
   is_weak: Bool,
-  location: Location?,
-  shape: Shape?,
+  location: Phases<Location?>?,  // a phase that's none is left empty
+  shape: Phases<Shape?>?,
   move: Move?,
   has_length: Bool,
 }
@@ -63,8 +72,11 @@ pub type Example { has_label: Bool, dominant: Hand?, first: Step, rest: List<Ste
 // This is written where a length is needed, and none was drawn.
 const spare_ms = 400
 
-// What each row shows during one step, with the chart's marks. In the `joined` rows, the last
-// step's interval goes on.
+// This joins the captions of a row's phases, until the step is cut into columns.
+const then = " then "
+
+// What each row shows until the next step or phase, with the chart's marks. In the `joined` rows,
+// the last column's interval goes on.
 data Column { start: Int, end: Int, rows: Map<Text, Text>, joined: Set<Text> }
 
 // A line of the CSV's face tier. It has no end while its bracket is open.
@@ -76,6 +88,7 @@ pub type Model {
   pub readonly first_line: Int,
   dominant: Hand,
   lead: Hand,
+  is_careless: Bool,  // whether it may write phases that can't be inherited, or have no time
   held: List<Hand> = [],
   faces: List<Text> = [],
   gaze: Text? = none,
@@ -85,12 +98,19 @@ pub type Model {
   columns: List<Column> = [],
   expressions: List<Expression> = [],
   pub readonly messages: Text = "",
+  mistakes: Text = "",  // the messages that make it an example that can't be read
 }
 
-pub fn Model.new(example: Example, dictionary: Dictionary, usual: Hand, first_line: Int) -> Model {
+pub fn Model.new(
+  example: Example,
+  dictionary: Dictionary,
+  usual: Hand,
+  first_line: Int,
+  is_careless: Bool = false,
+) -> Model {
   dominant = example.dominant else usual
   label = if example.has_label { "año {first_line}" } else { "line {first_line}" }
-  var model = Model { dictionary, label, first_line, dominant, lead: dominant }
+  var model = Model { dictionary, label, first_line, dominant, lead: dominant, is_careless }
   if example.has_label { model.text.add("({label})") }
   model.text.add(option("/", example.dominant))
   model.step(example.first)
@@ -99,6 +119,7 @@ pub fn Model.new(example: Example, dictionary: Dictionary, usual: Hand, first_li
   model.close_faces(model.faces.size)
   if model.gaze is not none { model.text.add(">") }
   model.text.add(example.gap.text)
+  if model.mistakes != "" { model.messages = model.mistakes }
   model
 }
 
@@ -111,10 +132,14 @@ pub fn position_after(text: Str, first_line: Int) -> Text {
   "{first_line + text.count("\n")}:{last_line.char_count() + 1}"
 }
 
-// Expects a message about the word that starts at this byte of the text.
-fn Model.report(edit self, at: Int, message: Str) {
-  @messages.add("<stdin>:{position_after(@text[..at], @first_line)}: {message}\n")
+// A message about the word that starts at this byte of the text.
+fn Model.message(self, at: Int, message: Str) -> Text {
+  "<stdin>:{position_after(@text[..at], @first_line)}: {message}\n"
 }
+
+fn Model.report(edit self, at: Int, message: Str) { @messages.add(@message(at, message)) }
+
+fn with_tildes<T: Shown>(phases: [T]) -> Text { phases.map(phase => "{phase}").join("~") }
 
 fn option<T: Shown>(key: Str, value: T?) -> Text { value.map(given => "{key}{given}") else "" }
 
@@ -122,15 +147,18 @@ pub fn Dictionary.text(self) -> Text {
   var text = "shapes flat fist hook\nplaces chest ipsi/contra\n"
   for gloss in Gloss.all {
     entry = @entry(gloss)
-    text.add("sign {gloss.text} shape={entry.shape} place={entry.place}")
+    text.add("sign {gloss.text} shape={with_tildes(entry.shape)} place={with_tildes(entry.place)}")
     text.add(option(" move=", entry.move) + option(" face=", entry.face))
     text.add(option(" ms=", if @ms is none { @length(gloss) } else { entry.ms }))
     match entry.other {
       :unused => {}
       :mirror => text.add(" mirror")
       :base(base) => {
-        text.add(" base-shape={base.shape}")
-        text.add(option(" base-place=", base.place) + option(" base-move=", base.move))
+        text.add(" base-shape={with_tildes(base.shape)}")
+        text.add(
+          option(" base-place=", base.place.map(own => with_tildes(own)))
+            + option(" base-move=", base.move)
+        )
       }
     }
 
@@ -166,9 +194,15 @@ fn inherited(name: Str, is_reflected: Bool) -> Text {
   "({if is_reflected { reflected(name) } else { name }})"
 }
 
+fn all_inherited<T: Shown>(phases: [T], is_reflected: Bool) -> List<Text> {
+  phases.map(phase => inherited("{phase}", is_reflected))
+}
+
 // A mirror image doesn't keep a location's name.
-fn mirrored(caption: Str) -> Text {
-  "(~{reflected(bare(caption).cut('=').1 else bare(caption))})"
+fn mirrored(captions: Str) -> Text {
+  captions.split_text(then)
+    .map(caption => "(~{reflected(bare(caption).cut('=').1 else bare(caption))})")
+    .join(then)
 }
 
 fn toggle<T: Equal + Copy>(edit items: List<T>, item: T) {
@@ -258,20 +292,56 @@ fn Model.locate(edit self, prefix: Str, location: Location) -> Text {
   "{name}={place}"
 }
 
-// Writes the sign, and returns the rows that it asks for.
-fn Model.sign(edit self, sign: Sign, ms: Length?) -> Map<Text, Text> {
+// The phases to write for a detail of which the dictionary has `count`. There may be none.
+fn Model.chosen<T: Copy>(self, drawn: Phases<T?>?, count: Int) -> List<T?> {
+  phases = drawn else return []
+  if phases.all(phase => phase is not none) or (@is_careless and phases.size > 1) { return phases }
+  lined_up = List.filled_by(count, k => phases[k % phases.size])
+  if lined_up.all(phase => phase is none) { [] } else { lined_up }
+}
+
+// What a sign asks for. `refusals` says why its phases can't be inherited.
+data Wish { rows: Map<Text, Text>, refusals: List<Text> }
+
+fn fill_in(detail: Str, typed: [Text?], usual: [Text], edit refusals: List<Text>) -> Text {
+  if typed.is_empty() { return usual.join(then) }
+  empty = typed.count(phase => phase is none)
+  if empty == typed.size {
+    refusals.push("can't inherit every phase of its {detail}: write at least one")
+  } else if empty > 0 and typed.size != usual.size {
+    counts = "{typed.size} phases here, and {usual.size} in the dictionary"
+    refusals.push("can't inherit a phase of its {detail}: it has {counts}")
+  } else {
+    return List.filled_by(typed.size, k => typed[k] else usual[k]).join(then)
+  }
+
+  ""
+}
+
+// Writes the sign, and returns what it asks for.
+fn Model.sign(edit self, sign: Sign, ms: Length?) -> Wish {
   (gloss, entry) = (sign.gloss.text, @dictionary.entry(sign.gloss))
   @text.add(gloss)
-  location = sign.location.map(given => @locate("@", given))
-  @text.add(option("/shape=", sign.shape))
+  var places = List<Text?>()
+  for k, phase in @chosen(sign.location, entry.place.size) {
+    @text.add(if k == 0 { "@" } else { "~" })
+    places.push(phase.map(location => @locate("", location)))
+  }
+
+  shapes = @chosen(sign.shape, entry.shape.size).map(phase => phase.map(given => "{given}"))
+  if not shapes.is_empty() {
+    @text.add("/shape=" + shapes.map(phase => phase else "").join("~"))
+  }
+
   if sign.has_length { @text.add(option("/", ms)) }
   if sign.is_weak { @text.add("/nd") }
   @text.add(option("/move=", sign.move) + sign.count.suffix)
 
   hand = if sign.is_weak { opposite(@lead) } else { @lead }
   is_reflected = hand != @dominant
-  shape = sign.shape.map(given => "{given}") else "({entry.shape})"
-  place = location else inherited(entry.place.name, is_reflected)
+  var refusals = List<Text>()
+  place = fill_in("place", places, all_inherited(entry.place, is_reflected), edit refusals)
+  shape = fill_in("shape", shapes, all_inherited(entry.shape, false), edit refusals)
   move = sign.move.map(given => "{given}")
     else entry.move.map(usual => inherited(usual.name, is_reflected))
 
@@ -289,25 +359,45 @@ fn Model.sign(edit self, sign: Sign, ms: Length?) -> Map<Text, Text> {
     if move is some(made) { rows["{other} move"] = mirrored(made) }
   } else if sign.count == :usual and entry.other is :base(base) {
     rows["{other} sign"] = "({gloss})"
-    rows["{other} shape"] = "({base.shape})"
-    rows["{other} place"] = base.place.map(own => inherited(own.name, is_reflected)) else place
+    rows["{other} shape"] = all_inherited(base.shape, false).join(then)
+    rows["{other} place"] =
+      base.place.map(own => all_inherited(own, is_reflected).join(then)) else place
     if base.move is some(own) { rows["{other} move"] = inherited(own.name, is_reflected) }
   }
 
-  rows
+  Wish { rows, refusals }
 }
 
-fn Model.step(edit self, step: Step) {
-  held_before = copy @held
-  (is_same_face, is_same_gaze) = @mark(step.marks)
-  written_ms = @written_length(step)
-  length = written_ms
+fn most_phases(rows: Map<Text, Text>) -> Int {
+  rows.values().map(captions => captions.count(then) + 1).max() else 0
+}
+
+// Writes a length on a step that has too little time for its phases, and makes it just enough.
+fn Model.unhurried(self, step: Step) -> Step {
+  var scratch = copy self, needed = 0
+  for sign in step.signs {
+    needed = max(needed, most_phases(scratch.sign(sign, none).rows))
+  }
+
+  if needed <= @length(step) { return step }
+  Step { ..step, ms: needed, signs: step.signs.map(sign => Sign { ..sign, has_length: true }) }
+}
+
+fn Model.length(self, step: Step) -> Length {
+  @written_length(step)
     else step.signs.map(sign => @dictionary.length(sign.gloss)).max()
     else @dictionary.ms
     else panic("a pause has a length")
+}
+
+fn Model.step(edit self, drawn: Step) {
+  step = if @is_careless { drawn } else { @unhurried(drawn) }
+  held_before = copy @held
+  (is_same_face, is_same_gaze) = @mark(step.marks)
+  (written_ms, length) = (@written_length(step), @length(step))
 
   var rows = @held_rows()
-  @make_signs(step.signs, written_ms, edit rows)
+  @make_signs(step.signs, written_ms, length, edit rows)
   rows["length"] = if written_ms is none { "({length})" } else { "{length}" }
   if (@gaze else @dictionary.gaze.map(usual => "({usual})")) is some(gaze) { rows["gaze"] = gaze }
 
@@ -330,7 +420,7 @@ fn Model.step(edit self, step: Step) {
 
   @had_own_face = has_own_face
   (start, end) = (@now(), @now() + length)
-  @columns.push(Column { start, end, rows, joined: Set.of(joined) })
+  @columns.append(cut_at_phases(Column { start, end, rows, joined: Set.of(joined) }))
 
   // An inherited expression has a line for each of its cells in the chart.
   for caption in faces[@faces.size..] {
@@ -340,6 +430,31 @@ fn Model.step(edit self, step: Step) {
       @expressions.push(Expression { caption, start, end })
     }
   }
+}
+
+// A new column starts whenever a phase does, and the other rows go on through it.
+fn cut_at_phases(whole: Column) -> List<Column> {
+  var changes = List<(Int, Text, Text)>()
+  for row, captions in whole.rows {
+    phases = captions.split_text(then).list()
+    for k, caption in phases {
+      changes.push((whole.start + k * (whole.end - whole.start) / phases.size, row, caption))
+    }
+  }
+
+  var columns = List<Column>(), current = whole
+  for (time, row, caption) in changes.sorted() {
+    if time > current.start {
+      columns.push(Column { ..current, end: time })
+      current.start = time
+      current.joined = Set.of(whole.rows.keys())
+    }
+
+    current.rows[row] = caption
+    if time > whole.start { _ = current.joined.swap_remove(row) }
+  }
+
+  columns + [current]
 }
 
 fn Model.written_length(self, step: Step) -> Length? {
@@ -364,17 +479,29 @@ fn Model.held_rows(self) -> Map<Text, Text> {
 }
 
 // Writes the signs, or a pause, and gives each sign its hands if they're all free.
-fn Model.make_signs(edit self, signs: [Sign], ms: Length?, edit rows: Map<Text, Text>) {
+fn Model.make_signs(
+  edit self,
+  signs: [Sign],
+  ms: Length?,
+  length: Length,
+  edit rows: Map<Text, Text>,
+) {
   if signs.is_empty() {
     @text.add(" _" + option("/", ms))
     return
   }
 
-  var not_made = List<Text>()
+  var not_made = List<Text>(), refused = List<Text>(), hurried = List<Text>()
   for i, sign in signs {
     @text.add(if i == 0 { " " } else { " & " })
     at = @text.size
-    wanted = @sign(sign, ms)
+    Wish { rows: wanted, refusals } = @sign(sign, ms)
+    for refusal in refusals { refused.push(@message(at, "{sign.gloss.text} {refusal}")) }
+    if most_phases(wanted) > length {
+      phases = "the {most_phases(wanted)} phases of {sign.gloss.text}"
+      hurried.push(@message(at, "{length} ms is too short for {phases}"))
+    }
+
     taken = [@dominant, opposite(@dominant)].filter(
       hand => wanted.has("{hand} sign") and (@held.has(hand) or rows.has("{hand} sign"))
     )
@@ -392,6 +519,7 @@ fn Model.make_signs(edit self, signs: [Sign], ms: Length?, edit rows: Map<Text, 
     }
   }
 
+  if (refused + hurried).first() is some(mistake) { @mistakes.add(mistake) }
   rows["gloss"] = signs.map(sign => sign.gloss.text).join(" & ")
   if not not_made.is_empty() { rows["not made"] = not_made.join(" & ") }
 }
@@ -510,18 +638,25 @@ fn with_newline(text: Str, newline: Newline) -> Text {
 
 type Examples = List<Example> where 1 <= it.size <= 3
 
-test "the chart, the CSV and the messages match the model" (
-  dictionary: Dictionary,
-  examples: Examples,
-  usual: Hand,
-  width: u8,
-  newline: Newline,
-) with scenarios {
+data Run { dictionary: Dictionary, examples: Examples, usual: Hand, width: u8, newline: Newline }
+
+test "the chart, the CSV and the messages match the model" (run: Run) with scenarios {
+  expect_match(run, is_careless: false)
+}
+
+test "they match it too where phases can't be inherited, or have no time" (run: Run)
+    with scenarios {
+  expect_match(run, is_careless: true)
+}
+
+fn expect_match(run: Run, is_careless: Bool) {
+  Run { dictionary, examples, usual, width, newline } = run
   var models = List<Model>()
   for example in examples {
-    models.push(Model(example, dictionary, usual, models.last()?.next_line() else 1))
+    models.push(Model(example, dictionary, usual, models.last()?.next_line() else 1, is_careless))
   }
 
+  printed = models.filter(model => model.mistakes == "")
   entries = with_newline(dictionary.text(), newline)
   input = with_newline(models.map(model => model.text).join(""), newline)
   messages = models.map(model => model.messages).join("")
@@ -529,14 +664,14 @@ test "the chart, the CSV and the messages match the model" (
 
   scenarios.run(main.main, autostart: false, files: [("dict", entries)], () => {
     csv = run_command("dict --dominant {usual} --format csv", input: input)
-    expect csv.stdout.cut('\n').1 == models.map(model => model.csv()).join("")
+    expect csv.stdout.cut('\n').1 == printed.map(model => model.csv()).join("")
     expect csv.stderr == messages and csv.exit_code == exit_code
 
     chart = run_command("dict --dominant {usual} --width {Int(width) + 1}", input: input)
     expect chart.stderr == messages and chart.exit_code == exit_code
     sheets = chart.stdout.split_text("\n(").list()[1..]
-    expect sheets.size == models.size
-    for i, model in models {
+    expect sheets.size == printed.size
+    for i, model in printed {
       expect sheets[i].starts_with("{model.label}) {model.dominant} hand dominant\n")
       expect chart_columns(sheets[i]) == model.columns
       expect_same_faces(sheets[i], csv.stdout, model.label)
