@@ -46,7 +46,7 @@ fn ruler_times(sheet: Sheet) -> List<Int> {
     for cell in row.cells { times.push(cell.start) }
   }
 
-  times.sort()
+  times.sort_by_int(time => time)
   times.dedup()
   times
 }

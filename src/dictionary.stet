@@ -189,7 +189,9 @@ pub fn Dictionary.option(self, kind: Kind, value: read Word?) -> Text? { @listed
 
 // The same, for any number of names that are joined by ~.
 fn Dictionary.phases(self, kind: Kind, value: read Word?) -> Phases<Text>? {
-  (try value).split('~').map(part => @listed(kind, part))
+  word = try value
+  if not word.text.has('~') { return [@listed(kind, word)] }
+  word.split('~').map(part => @listed(kind, part))
 }
 
 // What a listed place or movement is called when the opposite hand makes it.
@@ -201,7 +203,9 @@ pub spec fn Dictionary.reflects(self, kind: Kind, name: Text, image: Text) -> Bo
   @names.get((kind, name)) == image
 }
 
-pub fn Dictionary.entry(self, word: Word) -> Entry {
+pub fn Dictionary.entry(self, word: Word) -> read Entry {
+  from self
+
   gloss = word.name()
   if @entries.get(gloss) is some(entry) { return entry }
 

@@ -13,7 +13,7 @@ pub type Given = Phases<Detail?>
 // A sign's entry in the dictionary, and whatever was written after its gloss.
 pub data Request {
   gloss: Word,
-  entry: Entry,
+  entry: read Entry,
   shape: Given?,
   place: Given?,
   move: Text?,
@@ -29,6 +29,7 @@ pub fn parse(
   lexicon: Dictionary,
   edit locations: Locations,
 ) -> Request {
+  from lexicon
   claim if succeeds { result.gloss.position == word.position }
 
   parts = word.split('/')

@@ -1,8 +1,8 @@
 import ./helpers
 
-fn request(text: Str) -> Request {
+fn request(text: Str, lexicon: Dictionary) -> Request {
   var named = Locations.new()
-  parse(source.words(text, 1)[0], :dominant, helpers.lexicon(), edit named)
+  parse(source.words(text, 1)[0], :dominant, lexicon, edit named)
 }
 
 fn describe(hand: Posture?) -> Text {
@@ -12,12 +12,19 @@ fn describe(hand: Posture?) -> Text {
   details.map(detail => detail.map(phase => "{phase.value}:{phase.origin}").join("~")).join(" ")
 }
 
-fn postures(text: Str) -> Hands<Posture?> { request(text).sign(helpers.lexicon()).postures }
+fn postures(text: Str) -> Hands<Posture?> {
+  lexicon = helpers.lexicon()
+  request(text, lexicon).sign(lexicon).postures
+}
+
 fn dominant(text: Str) -> Text { describe(postures(text).dominant) }
 fn non_dominant(text: Str) -> Text { describe(postures(text).non_dominant) }
 
 fn mistake(text: Str) -> Text {
-  _ = request(text) catch source.Problem(problem) { return helpers.listing([problem]) }
+  _ = request(text, helpers.lexicon()) catch source.Problem(problem) {
+    return helpers.listing([problem])
+  }
+
   ""
 }
 

@@ -35,7 +35,7 @@ pub spec fn is_rising(times: [Int]) -> Bool {
 
 // Lays `values[i]` over the time from `times[i]` to `times[i + 1]`. A none leaves a gap, and equal
 // neighbors become one interval.
-pub fn of<T: Equal + Copy>(times: [Int], values: [T?]) -> Tier<T> {
+pub fn of<T: Equal + Copy>(times: [Int], take values: List<T?>) -> Tier<T> {
   require times.size == values.size + 1
   proved require is_rising(times)
 
@@ -59,8 +59,8 @@ pub fn of<T: Equal + Copy>(times: [Int], values: [T?]) -> Tier<T> {
   claim result.intervals.all(interval => times.has(interval.start) and times.has(interval.end))
 
   var intervals = List<Interval<T>>()
-  for index, given in values {
-    value = given else continue
+  for index, given in take values {
+    value = take given else continue
     if edit intervals.last() is some(last) and last.end == times[index] and last.value == value {
       last.end = times[index + 1]
     } else {
