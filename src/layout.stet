@@ -1,13 +1,15 @@
 // Takes one example from its beats to the named rows and the messages that its author sees.
+import ./hands { is_unchanged }
+import ./phases
 import ./messages { hand_problems, has_problem_at, is_plain }
 import ./rows
-import ./rows { Sheet, shown, shows_hand, shows_posture, shows_rest }
+import ./rows { Row, Sheet, is_just, shown, shows_hand, shows_posture, shows_rest }
 import ./score { Beat, Cue, Detail, Role, Side, Sign }
 import ./source { Problem }
 import ./tier
-import ./tier { Interval, are_whole, has_at, is_rising, lists_once }
+import ./tier { Interval, Tier, are_whole, has_at, is_rising, lists_once }
 import ./timeline
-import ./timeline { is_timed }
+import ./timeline { Activity, is_timed }
 
 // All that its author is told about an example that could be read.
 pub data Translation { sheet: Sheet, problems: List<Problem> }
@@ -32,7 +34,7 @@ pub fn lay_out(label: Str, beats: [Beat], dominant: Side) -> Translation {
       every side: Side {
         every moment in result.sheet.times[i]..result.sheet.times[i + 1] {
           if beat.is_held(role_of(side, dominant)) {
-            shows_no_change(result.sheet, side, result.sheet.times[i] - 1, moment)
+            shows_no_change(result.sheet.rows, side, result.sheet.times[i] - 1, moment)
           }
         }
       }
@@ -104,6 +106,40 @@ pub fn lay_out(label: Str, beats: [Beat], dominant: Side) -> Translation {
     }
   }
 
+  spec times = expanded.times
+  prove every i, beat in beats {
+    every side: Side {
+      every moment in times[i]..times[i + 1] {
+        if beat.is_held(role_of(side, dominant)) {
+          shows_no_change(named_rows, side, times[i] - 1, moment)
+        }
+      }
+    }
+  } by {
+    hold_is_shown(
+      named_rows,
+      side,
+      expanded.hands.of(role_of(side, dominant)),
+      times[i] - 1,
+      moment,
+    )
+  }
+
+  prove every i, beat in beats {
+    every side: Side {
+      every moment in times[i]..times[i + 1] {
+        beat.is_held(role_of(side, dominant))
+          or match expanded.outcomes[i].postures.of(role_of(side, dominant)) {
+            some(posture) =>
+              shows_posture(named_rows, side, moment, posture, times[i], times[i + 1])
+            none => shows_rest(named_rows, side, moment)
+          }
+      }
+    }
+  } by {
+    interval_is_shown(named_rows, side, expanded.hands.of(role_of(side, dominant)), moment)
+  }
+
   expressions = tier.separate(expanded.face)
   proof runs_are_listed_once(beats, expanded.times, expressions)
   Translation {
@@ -120,13 +156,40 @@ spec fn is_wanted(beat: Beat, hand: Role) -> Bool {
   beat.is_held(hand) or beat.signs.any(sign => sign.needs(hand))
 }
 
-spec fn shows_no_change(sheet: Sheet, side: Side, before: Int, now: Int) -> Bool {
-  is_held_over(shown(sheet.rows, "{side} shape", before), shown(sheet.rows, "{side} shape", now))
+spec fn shows_no_change(named_rows: [Row], side: Side, before: Int, now: Int) -> Bool {
+  opaque
+
+  is_held_over(shown(named_rows, "{side} shape", before), shown(named_rows, "{side} shape", now))
     and is_held_over(
-      shown(sheet.rows, "{side} place", before),
-      shown(sheet.rows, "{side} place", now),
+      shown(named_rows, "{side} place", before),
+      shown(named_rows, "{side} place", now),
     )
-    and shown(sheet.rows, "{side} move", now).is_empty()
+    and shown(named_rows, "{side} move", now).is_empty()
+}
+
+proof fn interval_is_shown(named_rows: [Row], side: Side, hand: Tier<Activity>, moment: Int) {
+  require shows_hand(named_rows, side, moment, hand)
+  claim match hand.interval_at(moment) {
+    some(interval) =>
+      shows_posture(named_rows, side, moment, interval.value.posture, interval.start, interval.end)
+    none => shows_rest(named_rows, side, moment)
+  }
+}
+
+// A hold keeps the last phases. Those are what's shown in a sign's last millisecond, and all
+// through an earlier hold.
+proof fn hold_is_shown(named_rows: [Row], side: Side, hand: Tier<Activity>, before: Int, now: Int) {
+  require shows_hand(named_rows, side, before, hand), shows_hand(named_rows, side, now, hand)
+  require is_unchanged(hand.at(before)?.posture, hand.at(now)?.posture)
+  require if hand.interval_at(before) is some(earlier) {
+    earlier.end == before + 1
+      or (earlier.value.posture.shape.size == 1 and earlier.value.posture.place.size == 1)
+  }
+
+  claim shows_no_change(named_rows, side, before, now)
+
+  interval_is_shown(named_rows, side, hand, before)
+  interval_is_shown(named_rows, side, hand, now)
 }
 
 spec fn is_held_over(before: [Detail], now: [Detail]) -> Bool {
@@ -139,6 +202,54 @@ spec fn shows_sign(sheet: Sheet, moment: Int, sign: Sign, start: Int, end: Int) 
     if sign.postures.of(role_of(side, sheet.dominant)) is some(posture) {
       shows_posture(sheet.rows, side, moment, posture, start, end)
     }
+  }
+}
+
+// `lay_out` shows each sign that has no message. If the sign fits its length, that means that all
+// of its phases appear.
+pub proof fn all_phases_appear(sheet: Sheet, sign: Sign, side: Side, start: Int, end: Int) {
+  require start < end, sign.fits(end - start)
+  require every moment in start..end { shows_sign(sheet, moment, sign, start, end) }
+  claim if sign.postures.of(role_of(side, sheet.dominant)) is some(posture) {
+    shows_in_turn(sheet.rows, "{side} shape", posture.shape, start, end)
+      and shows_in_turn(sheet.rows, "{side} place", posture.place, start, end)
+  }
+
+  if sign.postures.of(role_of(side, sheet.dominant)) is some(posture) {
+    phases_take_turns(sheet.rows, "{side} shape", posture.shape, start, end)
+    phases_take_turns(sheet.rows, "{side} place", posture.place, start, end)
+  }
+}
+
+// The row has each phase alone, for a millisecond or more, until the next one starts. The first
+// starts with the sign, and the last ends with it.
+spec fn shows_in_turn(
+  named_rows: [Row],
+  name: Str,
+  details: [Detail],
+  start: Int,
+  end: Int,
+) -> Bool {
+  every k, phase in details {
+    from = start + phases.start_of(k, details.size, end - start)
+    to = start + phases.start_of(k + 1, details.size, end - start)
+    from < to
+      and (if k == 0 { from == start })
+      and (if k == details.size - 1 { to == end })
+      and every moment in from..to { shown(named_rows, name, moment) == [phase] }
+  }
+}
+
+proof fn phases_take_turns(named_rows: [Row], name: Str, details: [Detail], start: Int, end: Int) {
+  require details.size <= end - start
+  require every moment in start..end {
+    is_just(shown(named_rows, name, moment), phases.at(details, end - start, moment - start))
+  }
+
+  claim shows_in_turn(named_rows, name, details, start, end)
+
+  prove every k in 0..details.size { phases.has_turn(details, k, end - start) } by {
+    phases.takes_its_turn(details, k, end - start)
   }
 }
 

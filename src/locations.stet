@@ -15,6 +15,11 @@ pub spec fn Locations.means(self, word: Word, detail: Detail) -> Bool {
   }
 }
 
+// Every name that was given by then still stands for the same place.
+pub spec fn Locations.keeps(self, earlier: Locations) -> Bool {
+  every name, place in earlier.places { @places.get(name) == place }
+}
+
 // Reads a place, a name that was given earlier, or name=place, which gives one.
 pub fn Locations.resolve(edit self, word: Word, lexicon: Dictionary) -> Detail {
   // Once given, a name stands for the same place to the end of the example.

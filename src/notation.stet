@@ -13,6 +13,7 @@ import ./source { Mistakes, Problem, Word }
 pub fn resolve(steps: [Step], lexicon: Dictionary) -> List<Beat> fails Mistakes {
   // No step is left out, and nothing is put in the place of one that has a mistake.
   claim if succeeds { result.size == steps.size and beat never failed }
+  claim if succeeds { result.all(each_beat => each_beat.is_long_enough()) }
 
   var beats = List<Beat>(), problems = Set<Problem>(), locations = Locations.new()
   for step in steps {
@@ -58,6 +59,8 @@ fn beat(step: Step, lexicon: Dictionary, edit locations: Locations) -> Beat {
     (any shared_length(_) returned chosen { chosen == (result.length, result.length_origin) })
       or any pause_length(_, _) returned chosen { chosen == (result.length, result.length_origin) }
   }
+
+  claim if succeeds { result.is_long_enough() }
 
   // The gaze is written before the signs, and may give a name that they use.
   gaze = step.gaze.map(word => Cue {
@@ -151,6 +154,8 @@ fn shared_length(requests: [Request]) -> (Length, Origin) {
 
 // Each phase needs a millisecond of its own.
 fn check_length(sign: Sign, length: Length) {
+  claim succeeds == sign.fits(length)
+
   count = max(most_phases(sign.postures.dominant), most_phases(sign.postures.non_dominant))
   if count > length {
     message = "{length} ms is too short for the {count} phases of {sign.gloss}"

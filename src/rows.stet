@@ -1,6 +1,7 @@
 // The rows that are printed for an example, with one kind of detail in each.
 import ./phases
-import ./score { Beat, Cue, Detail, Posture, Side, written }
+import ./phases { Phases }
+import ./score { Aspect, Beat, Cue, Detail, Posture, Side, written }
 import ./tier { Interval, Tier, is_rising }
 import ./timeline { Activity, Timeline }
 
@@ -20,8 +21,10 @@ pub data Sheet {
 }
 
 // What the row has at this moment.
-spec fn Row.at(self, moment: Int) -> [Detail] {
-  @cells.first_where(cell => cell.start <= moment < cell.end)?.value else []
+spec fn Row.at(self, moment: Int) -> [Detail] { details_at(@cells, moment) }
+
+spec fn details_at(cells: [Cell], moment: Int) -> [Detail] {
+  cells.first_where(cell => cell.start <= moment < cell.end)?.value else []
 }
 
 // What a reader finds at this moment, in the row that has this name.
@@ -63,14 +66,13 @@ pub spec fn shows_rest(rows: [Row], side: Side, moment: Int) -> Bool {
 
 // That side's rows have what the hand's tier has at this moment.
 pub spec fn shows_hand(rows: [Row], side: Side, moment: Int, hand: Tier<Activity>) -> Bool {
-  match hand.interval_at(moment) {
-    some(interval) =>
-      shows_posture(rows, side, moment, interval.value.posture, interval.start, interval.end)
-    none => shows_rest(rows, side, moment)
-  }
+  is_just(shown(rows, "{side} sign", moment), hand.at(moment)?.posture.gloss)
+    and is_just(shown(rows, "{side} shape", moment), phase_at(hand, moment, :shape))
+    and is_just(shown(rows, "{side} place", moment), phase_at(hand, moment, :place))
+    and is_just(shown(rows, "{side} move", moment), hand.at(moment)?.posture.move)
 }
 
-spec fn is_just(details: [Detail], expected: Detail?) -> Bool {
+pub spec fn is_just(details: [Detail], expected: Detail?) -> Bool {
   details.size <= 1 and details.first() == expected
 }
 
@@ -136,8 +138,22 @@ pub fn of(beats: [Beat], timeline: Timeline, dominant: Side) -> List<Row> {
       conflict => written(beats[i].signs[conflict.sign].gloss)
     ),
   )
+  spec last_row = not_made
   if not not_made.cells.is_empty() { rows.push(not_made) }
+
+  proof are_found_by_name(rows)
+  prove every moment: Int { shown(rows, "not made", moment) == last_row.at(moment) }
   rows
+}
+
+proof fn are_found_by_name(rows: [Row]) {
+  require every later in 0..rows.size {
+    every earlier in 0..later { rows[earlier].name != rows[later].name }
+  }
+
+  claim every row in rows {
+    every moment: Int { shown(rows, row.name, moment) == row.at(moment) }
+  }
 }
 
 // Changing the dominant hand exchanges the cells of the right hand's four rows with the left's. All
@@ -186,10 +202,17 @@ fn beat_row(name: Str, times: [Int], details: fn(Int) -> List<Detail>) -> Row {
 }
 
 fn hand_rows(side: Side, hand: Tier<Activity>) -> List<Row> {
+  claim result.size == 4 and every moment: Int {
+    is_just(result[0].at(moment), hand.at(moment)?.posture.gloss)
+      and is_just(result[1].at(moment), phase_at(hand, moment, :shape))
+      and is_just(result[2].at(moment), phase_at(hand, moment, :place))
+      and is_just(result[3].at(moment), hand.at(moment)?.posture.move)
+  }
+
   [
     tier_row("{side} sign", hand, activity => [activity.posture.gloss]),
-    phase_row("{side} shape", hand, posture => posture.shape),
-    phase_row("{side} place", hand, posture => posture.place),
+    Row { name: "{side} shape", cells: phase_cells(hand, :shape) },
+    Row { name: "{side} place", cells: phase_cells(hand, :place) },
     tier_row("{side} move", hand, activity => if activity.posture.move is some(move) {
       [move]
     } else {
@@ -198,22 +221,73 @@ fn hand_rows(side: Side, hand: Tier<Activity>) -> List<Row> {
   ]
 }
 
-// A row with a cell for each phase of each interval.
-fn phase_row(name: Str, hand: Tier<Activity>, phases_of: fn(Posture) -> [Detail]) -> Row {
-  var cells = List<Cell>()
-  for interval in hand.intervals {
-    details = phases_of(interval.value.posture)
-    length = interval.end - interval.start
-    for k, detail in details {
-      cells.push(Cell {
-        start: interval.start + phases.offset(k, details.size, length),
-        end: interval.start + phases.offset(k + 1, details.size, length),
-        value: [detail],
-      })
-    }
+// A cell for each phase of each interval.
+fn phase_cells(hand: Tier<Activity>, aspect: Aspect) -> List<Cell> {
+  claim is_in_order(result)
+  claim every moment: Int {
+    is_just(details_at(result, moment), phase_at(hand, moment, aspect))
   }
 
-  Row { name, cells }
+  var cells = List<Cell>()
+  for i, interval in hand.intervals {
+    invariant is_in_order(cells)
+    invariant every cell in cells { i > 0 and cell.end <= hand.intervals[i - 1].end }
+    invariant every moment: Int {
+      if i > 0 and moment < hand.intervals[i - 1].end {
+        is_just(details_at(cells, moment), phase_at(hand, moment, aspect))
+      }
+    }
+
+    add_phases(edit cells, interval.value.posture.phases(aspect), interval.start, interval.end)
+  }
+
+  cells
+}
+
+spec fn phase_at(hand: Tier<Activity>, moment: Int, aspect: Aspect) -> Detail? {
+  opaque
+
+  interval = try hand.interval_at(moment)
+  phases.at(
+    interval.value.posture.phases(aspect),
+    interval.end - interval.start,
+    moment - interval.start,
+  )
+}
+
+fn add_phases(edit cells: List<Cell>, details: Phases<Detail>, start: Int, end: Int) {
+  proved require start < end, is_in_order(cells), cells.all(cell => cell.end <= start)
+  claim is_in_order(cells) and cells.all(cell => cell.end <= end)
+  claim every moment: Int {
+    if moment < start { details_at(cells, moment) == details_at(old cells, moment) }
+  }
+
+  claim every moment in start..end {
+    is_just(details_at(cells, moment), phases.at(details, end - start, moment - start))
+  }
+
+  length = end - start
+  proof phases.takes_its_turn(details, 0, length)
+  proof phases.takes_its_turn(details, details.size - 1, length)
+  for k, detail in details {
+    spec reached = start + phases.start_of(k, details.size, length)
+
+    invariant is_in_order(cells) and cells.all(cell => cell.end <= reached)
+    invariant every moment: Int {
+      if moment < start { details_at(cells, moment) == details_at(old cells, moment) }
+    }
+
+    invariant every moment in start..reached {
+      is_just(details_at(cells, moment), phases.at(details, length, moment - start))
+    }
+
+    proof phases.takes_its_turn(details, k, length)
+    cells.push(Cell {
+      start: start + phases.offset(k, details.size, length),
+      end: start + phases.offset(k + 1, details.size, length),
+      value: [detail],
+    })
+  }
 }
 
 // A row with a cell for each interval that has details.

@@ -22,6 +22,16 @@ pub fn from_dictionary(value: Str) -> Detail { Detail { value, origin: :dictiona
 // What one hand does during a beat.
 pub data Posture { gloss: Detail, shape: Phases<Detail>, place: Phases<Detail>, move: Detail? }
 
+// The details that may have phases.
+pub type Aspect = shape | place
+
+pub fn Posture.phases(self, aspect: Aspect) -> read Phases<Detail> {
+  match aspect {
+    :shape => @shape
+    :place => @place
+  }
+}
+
 pub type Side = right | left
 
 // Hands are known by their roles at the start of an example. They only get their sides when the
@@ -57,6 +67,15 @@ pub data Sign { gloss: Text, position: Position, postures: Hands<Posture?> }
 
 pub fn Sign.needs(self, hand: Role) -> Bool { @postures.of(hand) is not none }
 
+// There's a millisecond for each phase that the sign gives either hand.
+pub spec fn Sign.fits(self, length: Int) -> Bool {
+  every hand: Role {
+    if @postures.of(hand) is some(posture) {
+      posture.shape.size <= length and posture.place.size <= length
+    }
+  }
+}
+
 // An expression, or a target of the gaze. `position` is that of the span or the sign that called
 // for it, so two spans in a row stay two intervals. A default has none.
 pub data Cue { detail: Detail, position: Position? }
@@ -72,3 +91,5 @@ pub data Beat {
 }
 
 pub fn Beat.is_held(self, hand: Role) -> Bool { @holds.of(hand) is not none }
+
+pub spec fn Beat.is_long_enough(self) -> Bool { @signs.all(sign => sign.fits(@length)) }

@@ -31,12 +31,18 @@ pub fn parse(
 ) -> Request {
   from lexicon
   claim if succeeds { result.gloss.position == word.position }
+  claim locations.keeps(old locations)
 
   parts = word.split('/')
   (gloss, location) = parts[0].cut('@')
 
   // This comes first, so that a name that's given here isn't lost to a mistake in the gloss.
-  place = location.map(given => parse_phases(given, part => locations.resolve(part, lexicon)))
+  place = location.map(given => parse_phases(given, part => {
+    invariant locations.keeps(old locations)
+
+    locations.resolve(part, lexicon)
+  }))
+
   entry = lexicon.entry(gloss)
 
   lengths = parts[1..].filter(is_number)
@@ -93,6 +99,10 @@ fn parse_phases(word: Word, parse_phase: fn(Word) -> Detail fails Problem) -> Gi
 
 // An empty phase takes the dictionary's of the same number, so the two have to line up.
 fn check_inheritance(gloss: Word, kind: Kind, given: Given, usual_count: Int) {
+  claim succeeds
+    == (given.all(phase => phase is not none)
+      or (given.size == usual_count and given.any(phase => phase is not none)))
+
   if not given.has(none) { return }
   if given.all(phase => phase is none) {
     fail gloss.problem(

@@ -55,6 +55,16 @@ pub fn of<T: Equal + Copy>(times: [Int], take values: List<T?>) -> Tier<T> {
       or result.intervals[i - 1].value != result.intervals[i].value
   }
 
+  // A value that differs from its neighbors has an interval to itself.
+  claim every i in 0..values.size {
+    every moment in times[i]..times[i + 1] {
+      if result.interval_at(moment) is some(interval) {
+        (interval.start == times[i] or (i > 0 and values[i - 1] == values[i]))
+          and (interval.end == times[i + 1] or (i + 1 < values.size and values[i + 1] == values[i]))
+      }
+    }
+  }
+
   // Every interval starts and ends at one of the times.
   claim result.intervals.all(interval => times.has(interval.start) and times.has(interval.end))
 

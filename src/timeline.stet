@@ -60,6 +60,20 @@ pub fn expand(beats: [Beat]) -> Timeline {
     }
   }
 
+  // A sign's interval is just its own beat, so that's the time that its phases share.
+  claim if succeeds {
+    every hand: Role {
+      every i, beat in beats {
+        every moment in result.times[i]..result.times[i + 1] {
+          if not beat.is_held(hand)
+              and result.hands.of(hand).interval_at(moment) is some(interval) {
+            interval.start == result.times[i] and interval.end == result.times[i + 1]
+          }
+        }
+      }
+    }
+  }
+
   // The face and the gaze have what each beat has, for the whole of it.
   claim if succeeds {
     every i, beat in beats {

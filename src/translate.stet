@@ -24,6 +24,9 @@ pub fn each_example<E>(
     }
   }
 
+  // No example is laid out with a phase that would have no time.
+  claim before lay_out(_, beats, _) { beats.all(beat => beat.is_long_enough()) }
+
   var problems = List<Problem>(), labels = Set<Text>()
   for words in phrasing.split_examples(text) {
     phrase = parse_with_new_label(words, edit labels) catch problem {
