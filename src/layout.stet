@@ -187,9 +187,6 @@ proof fn hold_is_shown(named_rows: [Row], side: Side, hand: Tier<Activity>, befo
   }
 
   claim shows_no_change(named_rows, side, before, now)
-
-  interval_is_shown(named_rows, side, hand, before)
-  interval_is_shown(named_rows, side, hand, now)
 }
 
 spec fn is_held_over(before: [Detail], now: [Detail]) -> Bool {
@@ -216,6 +213,7 @@ pub proof fn all_phases_appear(sheet: Sheet, sign: Sign, side: Side, start: Int,
   }
 
   if sign.postures.of(role_of(side, sheet.dominant)) is some(posture) {
+    // The shape and the place are divided separately.
     phases_take_turns(sheet.rows, "{side} shape", posture.shape, start, end)
     phases_take_turns(sheet.rows, "{side} place", posture.place, start, end)
   }
@@ -247,10 +245,6 @@ proof fn phases_take_turns(named_rows: [Row], name: Str, details: [Detail], star
   }
 
   claim shows_in_turn(named_rows, name, details, start, end)
-
-  prove every k in 0..details.size { phases.has_turn(details, k, end - start) } by {
-    phases.takes_its_turn(details, k, end - start)
-  }
 }
 
 // An expression that covers one run of beats is listed just once, with that run's start and end.

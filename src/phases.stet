@@ -31,20 +31,3 @@ pub spec fn at<T: Equal + Copy>(phases: [T], length: Int, elapsed: Int) -> T? {
 
   if length > 0 { phases.get(((elapsed + 1) * phases.size - 1) / length) } else { none }
 }
-
-// Each phase lasts from its own start to the next one's, and together they fill the sign. If
-// there's a millisecond for each, none is empty.
-pub spec fn has_turn<T: Equal + Copy>(phases: [T], index: Int, length: Int) -> Bool {
-  start = start_of(index, phases.size, length)
-  end = start_of(index + 1, phases.size, length)
-  0 <= start <= end <= length
-    and (if index == 0 { start == 0 })
-    and (if index == phases.size - 1 { end == length })
-    and (if phases.size <= length { start < end })
-    and every elapsed in start..end { at(phases, length, elapsed) == phases.get(index) }
-}
-
-pub proof fn takes_its_turn<T: Equal + Copy>(phases: [T], index: Int, length: Int) {
-  require 0 <= index < phases.size, length > 0
-  claim has_turn(phases, index, length)
-}

@@ -230,7 +230,6 @@ fn phase_cells(hand: Tier<Activity>, aspect: Aspect) -> List<Cell> {
 
   var cells = List<Cell>()
   for i, interval in hand.intervals {
-    invariant is_in_order(cells)
     invariant every cell in cells { i > 0 and cell.end <= hand.intervals[i - 1].end }
     invariant every moment: Int {
       if i > 0 and moment < hand.intervals[i - 1].end {
@@ -267,21 +266,15 @@ fn add_phases(edit cells: List<Cell>, details: Phases<Detail>, start: Int, end: 
   }
 
   length = end - start
-  proof phases.takes_its_turn(details, 0, length)
-  proof phases.takes_its_turn(details, details.size - 1, length)
   for k, detail in details {
     spec reached = start + phases.start_of(k, details.size, length)
 
     invariant is_in_order(cells) and cells.all(cell => cell.end <= reached)
-    invariant every moment: Int {
-      if moment < start { details_at(cells, moment) == details_at(old cells, moment) }
-    }
 
     invariant every moment in start..reached {
       is_just(details_at(cells, moment), phases.at(details, length, moment - start))
     }
 
-    proof phases.takes_its_turn(details, k, length)
     cells.push(Cell {
       start: start + phases.offset(k, details.size, length),
       end: start + phases.offset(k + 1, details.size, length),
