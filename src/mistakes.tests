@@ -82,7 +82,22 @@ test "a misspelling is reported where it is" (draft: Draft, choice: u16, typo: T
     with scenarios {
   file = draft.file()
   token = choose(tokens(file.middle.text), choice) else return
+  expect_reported(file, token, typo)
+}
 
+test "so is one in a phase, and it costs no other phase its name" (
+  draft: Draft,
+  choice: u16,
+  typo: Typo,
+) with scenarios {
+  file = draft.file()
+  phases = tokens(file.middle.text)
+    .filter(token => token.before.ends_with("~") or token.after.starts_with("~"))
+  token = choose(phases, choice) else return
+  expect_reported(file, token, typo)
+}
+
+fn expect_reported(file: File, token: Token, typo: Typo) {
   // A location may be given any name.
   if typo.is_name and token.names_location(token.text) { return }
 

@@ -195,3 +195,23 @@ test "a misspelled phase in the dictionary stops the run" with scenarios {
       stderr: "dict:11:30: 'cenrto' isn't among the dictionary's places\n",
     }
 }
+
+fn without_shapes_and_places(output: CommandResult) -> List<Text> {
+  expect output.exit_code == 0
+  output.stdout.lines()
+    .filter(line => not line.contains(" shape,") and not line.contains(" place,"))
+    .map(line => "{line}")
+}
+
+test "phases change no other tier, so no time and no count of signs" with scenarios {
+  (places, shapes) = ("~b".repeat(each(0, 1, 6)), "~5".repeat(each(0, 2, 6)))
+  (before, after) = (`YO/nd {nd [pregunta <a`, `/7> YO]}`)
+  expect without_shapes_and_places(run("{before} IR@a{places}/shape=O{shapes}{after}"))
+    == without_shapes_and_places(run("{before} IR@a/shape=O{after}"))
+}
+
+test "a sign that isn't made shows no phases, and adds no column" with scenarios {
+  output = run(`YO {d DAR}`, format: "chart")
+  expect output.stderr == "<stdin>:1:7: DAR needs the right hand, which is still holding YO\n"
+  expect output.stdout.lines()[3].words().list() == ["ms", "0", "200", "600"]
+}

@@ -33,3 +33,16 @@ awk 'BEGIN {
 "$PROGRAM" dict layered --format csv > out
 test "$(grep ',question,' out)" = 'line 1,right,face,0,20000000,question,written,'
 test "$(grep -c ',negation,' out)" = 50000
+
+# One sign, whose 100,000 places have a millisecond each, and a hold on the last of them.
+awk 'BEGIN {
+  printf "S0@"
+  for (i = 1; i < 100000; i++) printf "chest~"
+  print "a/shape=1~B~1/2h/100000 {nd S1}"
+}' > phased
+"$PROGRAM" dict phased --format csv > out
+test "$(grep -c ',gloss,' out)" = 2
+test "$(grep -c ',left place,.*,mirrored,' out)" = 100000
+grep -qx 'line 1,right,left place,100000,100400,a,held,' out
+"$PROGRAM" dict phased --width 80 > out
+test "$(awk 'length > 80' out | wc -l)" -eq 0
