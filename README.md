@@ -52,6 +52,8 @@ bracket, `&` or `\` beside it counts as a space, so `#(1) YO` is a comment too.
 | `CASA@a` | The sign at another place. This goes before any `/`. |
 | `CASA@casa=a`, then `IR@casa` | A name for a place, for the rest of the example. |
 | `CASA/shape=5`, `CASA/move=abajo` | Another handshape or movement. |
+| `IR@a~b~a`, `DAR/shape=O~5` | A place or a handshape that changes, in [phases](#phases). |
+| `DAR@~b` | An empty phase is the dictionary's. |
 | `CASA/700` | A length in milliseconds. |
 | `SABER/2h`, `CASA/1h` | Both hands, mirrored. One hand alone. |
 | `ÁRBOL/nd` | The non-dominant hand leads. |
@@ -82,6 +84,48 @@ come in any order.
 | `sign YO shape=1 place=pecho` | A sign, as the dominant hand makes it. It may also have `move=`, `ms=` and `face=`. |
 | `sign CASA … mirror` | The other hand mirrors it. |
 | `sign LEER … base-shape=B` | The other hand has its own shape, and perhaps `base-place=` and `base-move=`. |
+| `sign DAR shape=O~5 place=pecho~interlocutor` | Phases, which `base-shape=` and `base-place=` may have too. None may be empty. |
+
+## Phases
+A sign's place or shape may be any number of phases, joined by `~`. It's still one sign. The third
+sample is `(3) DAR@~ana=a DAR@ana~centro~b`:
+
+```
+(3) right hand dominant
+ms           0        300    600    800 900 1000 1200
+gloss        |DAR -----------|DAR ---------------|
+length       |(600) ---------|(600) -------------|
+right sign   |DAR -----------|DAR ---------------|
+right shape  |(O)     |(5)   |(O) ------|(5) ----|
+right place  |(pecho) |ana=a |ana=a |centro |b   |
+right move
+left sign
+left shape
+left place
+left move
+face         |(neutra) --------------------------|
+gaze         |(interlocutor) --------------------|
+```
+
+**The phases' equal shares are a convention, and not a measurement.** They give the order of the
+changes, and say nothing about when a signer really made them. Counting from 0, phase k of n starts
+k × L / n ms into a sign of length L, rounded down. Each hand's shape and place are divided
+separately, and signs joined by `&` divide their shared length. A sign that gives either hand more
+phases of a detail than it has milliseconds is reported as `too short`, and its example is skipped.
+
+- Each phase of a place may be a place, a name or `name=place`. They're read from left to right, so
+  `IR@casa=a~b~casa` works.
+- What you write replaces all of the dictionary's phases for that detail. `DAR@a` stays at `a`, and
+  still opens from O to 5.
+- An empty phase takes the dictionary's phase of the same number, and is marked as the dictionary's.
+  That needs exactly as many phases as the dictionary has, and at least one written. Otherwise the
+  message is `can't inherit`, and the example is skipped.
+- A mirroring hand mirrors each phase, and a base hand with no `base-place=` follows each one. A hold
+  keeps the last shape and the last place.
+- Each phase is one interval of its tier, and one line of the CSV, even beside an equal one. No other
+  tier is cut. The chart has a column for each, and may wrap there.
+
+A movement, an expression and the gaze can't have phases.
 
 ## The CSV
 In the `face` tier, each pair of `[ ]` is one line, from the start of its first sign or pause to the
@@ -121,9 +165,12 @@ proved of its rows and messages:
   hand that's held or is making an earlier sign of the same `&`. Neither hand makes it. Every other
   sign is shown in full, for its whole length.
 - A run with either kind of message never exits with 0.
+- The phases of a sign that's made all appear, in the order given, for a millisecond or more. Each is
+  shown from its own start, by the rule above, until the next one's, and they fill the sign exactly.
+  An example in which a phase would have no time is never laid out.
 - A hand that isn't held and isn't making a sign is at rest.
 - The first sign starts at 0, and each sign or pause lasts for its length and ends as the next starts.
-  Its gloss, length, expressions and gaze are shown for all of that time.
+  Its gloss, length, expressions and gaze are shown for all of that time, whatever phases it has.
 - The dominant hand is shown under the dominant side's name. The rows for a left-handed signer are
   those for a right-handed one with the hands' intervals exchanged. No time changes, and nor does any
   other row.
@@ -138,9 +185,11 @@ of the list from which the CSV's `face` tier is written:
 
 **Written and inherited.** Once the brackets have been matched and a sign's endings have been read,
 these are proved:
-- The leading hand of a sign gets the shape, place and movement that were written for it, and the
+- The leading hand of a sign gets the shapes, places and movement that were written for it, and the
   sign has none that's marked as written but wasn't. The second hand's gloss is marked as written
   just when an ending called for that hand.
+- Each of the leading hand's other phases is the dictionary's of the same number, and is marked so. If
+  that hand wasn't dominant at the start, a place is its mirror image.
 - A written length wins, and is marked as written. Otherwise the length is the slowest sign's, or the
   default for a pause, and is marked as the dictionary's.
 - The expressions that are marked as written are just those of the brackets around the sign. The
@@ -149,13 +198,14 @@ these are proved:
 - Reading a location never changes the place of a name that was already given.
 
 **Where the proofs stop.** They don't cover reading the dictionary, joining lines at a `\`, splitting
-an example into words and endings, matching brackets, labels, `/swap`, choosing between `/left`,
-`/right` and `--dominant`, or what a mirroring or base hand does. They're proved a stage at a time, and
-don't all cover the code that hands one stage's result to the next. They don't say that a good example
-is accepted and printed, or that a location's name is carried from one sign to the next. Apart from
-the face's lines, they say what a row has at each moment, and not where its intervals are joined or
-split. They end before the wording of a message, and before the text of the chart, the CSV and
-standard error.
+an example into words, endings and phases, matching brackets, labels, `/swap`, choosing between
+`/left`, `/right` and `--dominant`, or what a mirroring or base hand does. They're proved a stage at a
+time, and don't all cover the code that hands one stage's result to the next. They don't say that a
+good example is accepted and printed, that a skipped one gets its message, such as `can't inherit` or
+`too short`, or that a location's name is carried from one sign or phase to the next. Apart from the
+face's lines, they say what a row has at each moment, and not where its intervals are joined or split,
+so not how many signs or phases the CSV counts. They end before the wording of a message, and before
+the chart's columns and the text of the chart, the CSV and standard error.
 
 **Those are only tested,** by single cases and in two more ways:
 - A separate model writes dictionaries and files of examples. The whole program has to give its CSV,

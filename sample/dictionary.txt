@@ -1,6 +1,6 @@
 # These entries are made up to show the format. They aren't a record of Nicaraguan Sign Language.
 
-shapes 1 5 B G V
+shapes 1 5 B G O V
 places pecho centro sien-ipsi/sien-contra interlocutor a b
 moves  toque abajo aleteo arco hacia-ipsi/hacia-contra
 faces  neutra pregunta negación triste
@@ -16,3 +16,4 @@ sign ÁRBOL   shape=5 place=centro ms=500
 sign TRISTE  shape=5 place=pecho move=abajo face=triste
 sign CASA    shape=B place=centro move=hacia-ipsi ms=500 mirror
 sign LEER    shape=V place=centro move=abajo base-shape=B
+sign DAR     shape=O~5 place=pecho~interlocutor ms=600

@@ -4,3 +4,6 @@
 # A left-handed signer, two signs at once, and two expressions at once.
 (2) /left ÁRBOL/nd & PÁJARO@a/700 _/150 \
     [negación SABER/2h TRISTE]
+
+# I give it to Ana, and she gives it to someone else. Each DAR is one sign, which opens as it travels.
+(3) DAR@~ana=a DAR@ana~centro~b

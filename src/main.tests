@@ -535,5 +535,6 @@ test "the samples have no mistakes, and the README shows their real chart" with 
     output = run_command("dict in")
     expect output.exit_code == 0
     expect readme.contains(output.stdout.cut_text("\n(2)").0)
+    expect output.stdout.cut_text("\n(3)").1 is some(verbs) and readme.contains(verbs.trim())
   })
 }
