@@ -43,10 +43,15 @@ pub fn draw(sheet: Sheet, width: Int) -> Text {
 fn ruler_times(sheet: Sheet) -> List<Int> {
   var times = copy sheet.times
   for row in sheet.rows {
-    for cell in row.cells { times.push(cell.start) }
+    // Most cells start with a beat, and it would be slow to sort those too.
+    var beat = 0
+    for cell in row.cells {
+      while sheet.times[beat] < cell.start { beat += 1 }
+      if sheet.times[beat] != cell.start { times.push(cell.start) }
+    }
   }
 
-  times.sort_by_int(time => time)
+  times.sort()
   times.dedup()
   times
 }
