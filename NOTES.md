@@ -1,7 +1,10 @@
 # Notes
 
 ## Open questions
-None.
+- What should `/total=` do to a length that's written, as in `/total=1000 YO/300 IR`? Stretching every
+  sign would give YO 428 ms and mark that as written, against rules 5 and 6. So for now the example
+  gets `can't fit`. It could instead keep the 300 and stretch only the others, or, if rule 5 may bend,
+  stretch YO too and mark its length as inherited.
 
 ## Rules that must always hold
 1. One hand never has two different shapes at the same moment.
@@ -19,6 +22,7 @@ None.
 10. The phases of a sign that's made all appear, in the order given, and fill its time exactly, with
     no gap or overlap.
 11. Phases never change when a sign starts or ends, or how many signs the CSV counts.
+12. An example with `/total=N` that's printed ends at exactly N.
 
 ## Other rules
 - Names are compared exactly, with their capitals and accents, however an accent was typed. They
@@ -61,7 +65,15 @@ None.
 - `too short` counts the phases that the hands end up with. Those of the dictionary that were replaced,
   and those of a base hand that `/1h` or `/2h` overruled, don't count.
 - A name that's given in a phase stands even if an earlier phase is wrong, so its uses aren't reported.
+- `/total=` never changes a length that's written on a sign or pause. If fitting would, the example
+  gets `can't fit`. If every written length comes out the same, the example is printed.
+- With `/total=`, only a sign's new length has to be enough for its phases. If it isn't, the message is
+  `can't fit`, even for a sign that wouldn't be made.
+- `can't fit` names the first sign or pause that doesn't fit, and is only given to an example that
+  could otherwise be read.
+- `/total=` is a word by itself, so `YO/total=500` and `/left/total=500` are mistakes. In a label it's
+  just text.
 - A location's name can't be one of the dictionary's places, or be moved to another place.
-- An example with a mistake in its label or brackets gets one message. Otherwise each sign, pause or
-  group joined by `&` gets one, even if it has several mistakes. That needn't be the leftmost.
+- An example with a mistake in its label, `/total=` or brackets gets one message. Otherwise each sign,
+  pause or group joined by `&` gets one, even if it has several mistakes. That needn't be the leftmost.
 - The dictionary's mistakes are reported a stage at a time: lists of names, the default line, signs.
