@@ -3,7 +3,7 @@ import ./dictionary
 import ./dictionary { Dictionary, Length }
 import ./locations { Locations }
 import ./phrasing { Step }
-import ./score { Beat, Cue, Detail, Origin, Posture, Sign, from_dictionary, written }
+import ./score { Beat, Cue, Detail, Origin, check_length, from_dictionary, written }
 import ./signs
 import ./signs { Request }
 import ./source { Mistakes, Problem, Word }
@@ -150,22 +150,6 @@ fn shared_length(requests: [Request]) -> (Length, Origin) {
   if given is some(length) { return (length, :written) }
   slowest = requests.max_by(request => request.entry.length) else panic("a step has a sign")
   (slowest.entry.length, :dictionary)
-}
-
-// Each phase needs a millisecond of its own.
-fn check_length(sign: Sign, length: Length) {
-  claim succeeds == sign.fits(length)
-
-  count = max(most_phases(sign.postures.dominant), most_phases(sign.postures.non_dominant))
-  if count > length {
-    message = "{length} ms is too short for the {count} phases of {sign.gloss}"
-    fail Problem { position: sign.position, message }
-  }
-}
-
-fn most_phases(hand: read Posture?) -> Int {
-  posture = hand else return 0
-  max(posture.shape.size, posture.place.size)
 }
 
 fn is_pause(word: Word) -> Bool { word.text.cut('/').0 == dictionary.pause }

@@ -2,7 +2,7 @@
 // types, and the tiers are made from them.
 import ./dictionary { Length }
 import ./phases { Phases }
-import ./source { Position }
+import ./source { Position, Problem }
 
 // Where a detail came from. All but `written` are inherited.
 pub type Origin = written | dictionary | mirrored | held
@@ -74,6 +74,22 @@ pub spec fn Sign.fits(self, length: Int) -> Bool {
       posture.shape.size <= length and posture.place.size <= length
     }
   }
+}
+
+// Each phase needs a millisecond of its own.
+pub fn check_length(sign: Sign, length: Length) {
+  claim succeeds == sign.fits(length)
+
+  count = max(most_phases(sign.postures.dominant), most_phases(sign.postures.non_dominant))
+  if count > length {
+    message = "{length} ms is too short for the {count} phases of {sign.gloss}"
+    fail Problem { position: sign.position, message }
+  }
+}
+
+fn most_phases(hand: read Posture?) -> Int {
+  posture = hand else return 0
+  max(posture.shape.size, posture.place.size)
 }
 
 // An expression, or a target of the gaze. `position` is that of the span or the sign that called
