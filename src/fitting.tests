@@ -1,5 +1,7 @@
+import server/scenarios { CommandResult, run_command }
 import ./dictionary
 import ./helpers
+import ./main
 import ./notation
 import ./phrasing
 import ./source
@@ -50,4 +52,195 @@ test "the greatest lengths are fitted exactly" {
   expect lengths("AGES AGES AGES", 1000) == "333 333 334"
   expect lengths(each("ME ME", "AGES AGES"), Int.max_value())
     == "4611686018427387903 4611686018427387904"
+}
+
+// The remaining tests run the real main.
+const spanish_dictionary = """
+  shapes 1 5 B O
+  places pecho centro a b ipsi/contra
+  moves arco
+  faces pregunta
+  default ms=400
+  sign YO shape=1 place=pecho ms=200
+  sign IR shape=1 place=centro move=arco
+  sign DAR shape=O~5 place=pecho~ipsi ms=600
+  sign CASA shape=B place=centro ms=500 mirror
+  """
+
+fn run(examples: Str, format: Str = "csv") -> CommandResult {
+  var output = CommandResult {}
+  scenarios.run(main.main, autostart: false, files: [("dict", spanish_dictionary)], () => {
+    output = run_command("dict --format {format}", input: examples)
+  })
+
+  output
+}
+
+test "a total is shared among the signs of its own example" with scenarios {
+  expected = """
+    example,dominant,tier,start_ms,end_ms,value,origin,named
+    1,right,gloss,0,333,YO,written,
+    1,right,gloss,333,666,YO,written,
+    1,right,gloss,666,1000,YO,written,
+    1,right,length,0,333,333,dictionary,
+    1,right,length,333,666,333,dictionary,
+    1,right,length,666,1000,334,dictionary,
+    1,right,right sign,0,333,YO,written,
+    1,right,right sign,333,666,YO,written,
+    1,right,right sign,666,1000,YO,written,
+    1,right,right shape,0,333,1,dictionary,
+    1,right,right shape,333,666,1,dictionary,
+    1,right,right shape,666,1000,1,dictionary,
+    1,right,right place,0,333,pecho,dictionary,
+    1,right,right place,333,666,pecho,dictionary,
+    1,right,right place,666,1000,pecho,dictionary,
+    2,right,gloss,0,200,YO,written,
+    2,right,length,0,200,200,dictionary,
+    2,right,right sign,0,200,YO,written,
+    2,right,right shape,0,200,1,dictionary,
+    2,right,right place,0,200,pecho,dictionary,
+
+    """
+  expect run("(1) /total=1000 YO YO YO\n(2) YO\n") == CommandResult { stdout: expected }
+}
+
+test "holds, expressions and the gaze cover the same signs as before" with scenarios {
+  expected = """
+    Written: x   Inherited: (x) from the dictionary, (~x) mirrored, (=x) held
+
+    (1) right hand dominant
+    ms           0          1090     1527      2400
+    gloss        |CASA      |YO      |IR       |
+    length       |(1090)    |(437)   |(873)    |
+    right sign   |CASA      |YO      |IR       |
+    right shape  |(B)       |(1)     |(1)      |
+    right place  |(centro)  |(pecho) |(centro) |
+    right move                       |(arco)   |
+    left sign    |(CASA)    |(=CASA) ----------|
+    left shape   |(~B)      |(=B) -------------|
+    left place   |(~centro) |(=centro) --------|
+    left move
+    face                             |pregunta |
+    gaze                             |a        |
+
+
+    """
+  expect run("(1) /total=2400 CASA \{nd YO [pregunta <a IR>]}\n", format: "chart")
+    == CommandResult { stdout: expected }
+}
+
+test "joined signs share a new length, and phases divide theirs" with scenarios {
+  expected = """
+    example,dominant,tier,start_ms,end_ms,value,origin,named
+    1,left,gloss,0,285,YO,written,
+    1,left,gloss,0,285,IR,written,
+    1,left,gloss,571,1000,DAR,written,
+    1,left,length,0,285,285,dictionary,
+    1,left,length,285,571,286,dictionary,
+    1,left,length,571,1000,429,dictionary,
+    1,left,right sign,0,285,YO,written,
+    1,left,right shape,0,285,1,dictionary,
+    1,left,right place,0,285,pecho,dictionary,
+    1,left,left sign,0,285,IR,written,
+    1,left,left sign,571,1000,DAR,written,
+    1,left,left shape,0,285,1,dictionary,
+    1,left,left shape,571,785,O,dictionary,
+    1,left,left shape,785,1000,5,dictionary,
+    1,left,left place,0,285,centro,dictionary,
+    1,left,left place,571,785,pecho,dictionary,
+    1,left,left place,785,1000,ipsi,dictionary,
+    1,left,left move,0,285,arco,dictionary,
+    2,left,gloss,0,50,YO,written,
+    2,left,length,0,50,50,dictionary,
+    2,left,left sign,0,50,YO,written,
+    2,left,left shape,0,50,1,dictionary,
+    2,left,left place,0,50,pecho,dictionary,
+
+    """
+  expect run("(1) /left /total=1000 YO/nd & IR _ DAR\n(2) /total=50 /left YO\n")
+    == CommandResult { stdout: expected }
+}
+
+test "a sign that isn't made still takes its share" with scenarios {
+  expected = """
+    Written: x   Inherited: (x) from the dictionary, (~x) mirrored, (=x) held
+
+    (1) right hand dominant
+    ms           0        300    1050     1350
+    gloss        |YO      |CASA  |YO      |
+    length       |(300)   |(750) |(300)   |
+    right sign                   |YO      |
+    right shape                  |(1)     |
+    right place                  |(pecho) |
+    right move
+    left sign    |YO      |(=YO) ---------|
+    left shape   |(1)     |(=1) ----------|
+    left place   |(pecho) |(=pecho) ------|
+    left move
+    face
+    gaze
+    not made              |CASA  |
+
+
+    """
+  expect run("(1) /total=1350 YO/nd \{nd CASA YO}\n", format: "chart") == CommandResult {
+    exit_code: 1,
+    stdout: expected,
+    stderr: "<stdin>:1:27: CASA needs the left hand, which is still holding YO\n",
+  }
+}
+
+test "an example that can't be fitted is reported at its total, and skipped" with scenarios {
+  expected = """
+    example,dominant,tier,start_ms,end_ms,value,origin,named
+    2,right,gloss,0,1,YO,written,
+    2,right,gloss,1,2,YO,written,
+    2,right,length,0,1,1,dictionary,
+    2,right,length,1,2,1,dictionary,
+    2,right,right sign,0,1,YO,written,
+    2,right,right sign,1,2,YO,written,
+    2,right,right shape,0,1,1,dictionary,
+    2,right,right shape,1,2,1,dictionary,
+    2,right,right place,0,1,pecho,dictionary,
+    2,right,right place,1,2,pecho,dictionary,
+
+    """
+  expect run("(1) /total=2 YO YO YO\n(2) /total=2 YO YO\n") == CommandResult {
+    exit_code: 1,
+    stdout: expected,
+    stderr: "<stdin>:1:5: can't fit this example to 2 ms: YO would get no time\n",
+  }
+}
+
+test "a total that isn't a length is reported, and its example is skipped" with scenarios {
+  expected = """
+    example,dominant,tier,start_ms,end_ms,value,origin,named
+    3,right,gloss,0,300,YO,written,
+    3,right,length,0,300,300,dictionary,
+    3,right,right sign,0,300,YO,written,
+    3,right,right shape,0,300,1,dictionary,
+    3,right,right place,0,300,pecho,dictionary,
+
+    """
+  messages = """
+    <stdin>:1:12: '0' isn't a length: expected a whole number of ms, from 1 to {Int.max_value()}
+    <stdin>:2:12: '2.4' isn't a length: expected a whole number of ms, from 1 to {Int.max_value()}
+
+    """
+  expect run("(1) /total=0 YO\n(2) /total=2.4 YO\n(3) /total=300 YO\n")
+    == CommandResult { exit_code: 1, stdout: expected, stderr: messages }
+}
+
+test "a late or second total is reported" with scenarios {
+  expected = """
+    example,dominant,tier,start_ms,end_ms,value,origin,named
+
+    """
+  messages = """
+    <stdin>:1:8: /total= only goes at the start, as a word by itself
+    <stdin>:2:16: /total= is given twice
+
+    """
+  expect run("(1) YO /total=500 YO\n(2) /total=500 /total=500 YO\n")
+    == CommandResult { exit_code: 1, stdout: expected, stderr: messages }
 }

@@ -1,6 +1,8 @@
 // Gives each word of an example its meaning, and fills in from the dictionary what was left out.
 import ./dictionary
 import ./dictionary { Dictionary, Length }
+import ./fitting
+import ./fitting { Total }
 import ./locations { Locations }
 import ./phrasing { Step }
 import ./score { Beat, Cue, Detail, Origin, check_length, from_dictionary, written }
@@ -10,7 +12,8 @@ import ./source { Mistakes, Problem, Word }
 
 // Reports at most one mistake in each step. One in a span's name is reported once, however many
 // steps the span covers.
-pub fn resolve(steps: [Step], lexicon: Dictionary) -> List<Beat> fails Mistakes {
+pub fn resolve(steps: [Step], lexicon: Dictionary, total: Total? = none) -> List<Beat>
+    fails Mistakes {
   // No step is left out, and nothing is put in the place of one that has a mistake.
   claim if succeeds { result.size == steps.size and beat never failed }
   claim if succeeds { result.all(each_beat => each_beat.is_long_enough()) }
@@ -28,7 +31,8 @@ pub fn resolve(steps: [Step], lexicon: Dictionary) -> List<Beat> fails Mistakes 
   }
 
   if not problems.is_empty() { fail Mistakes { problems: problems.keys() } }
-  beats
+  given = total else return beats
+  fitting.fit(beats, given) catch problem { fail Mistakes { problems: [problem] } }
 }
 
 fn beat(step: Step, lexicon: Dictionary, edit locations: Locations) -> Beat {

@@ -1,5 +1,7 @@
 // The structure of the notation: where each example begins, and which words make up each of its
 // steps. Nothing here looks at the dictionary.
+import ./dictionary { parse_length }
+import ./fitting { Total }
 import ./score
 import ./score { Hands, Role, Side }
 import ./source { Position, Problem, Word }
@@ -13,8 +15,8 @@ pub data Step {
   gaze: Word?,
 }
 
-// `dominant` is none unless the example says which hand it is.
-pub data Phrase { label: Text, dominant: Side?, steps: List<Step> }
+// `dominant` and `total` are none unless the example gives them.
+pub data Phrase { label: Text, dominant: Side?, total: Total?, steps: List<Step> }
 
 // Returns the words of each example. An example is one line, unless that ends with a backslash. The
 // backslash is only dropped once more words come, so one that leads nowhere stays as the last word.
@@ -43,7 +45,8 @@ pub fn parse(words: [Word]) -> Phrase fails Problem {
   require not words.is_empty()
 
   (label, rest) = split_label(words)
-  (dominant, body) = split_side(rest)
+  (dominant, total, body) = split_settings(rest)
+  for word in body { check_no_total(word) }
 
   var reader = Reader {}, at = 0
   while at < body.size { at += reader.read(body[at..]) }
@@ -55,7 +58,7 @@ pub fn parse(words: [Word]) -> Phrase fails Problem {
   }
 
   if reader.steps.is_empty() { fail words[0].problem("this example has no signs") }
-  Phrase { label, dominant, steps: reader.steps }
+  Phrase { label, dominant, total, steps: reader.steps }
 }
 
 // A pair of brackets that's still open. `first_step` is the index of the first step that it covers.
@@ -177,11 +180,34 @@ fn Reader.read_step(edit self, words: [Word]) -> Int {
 
 fn is_sign(word: Word) -> Bool { not word.is_punctuation() and not word.text.starts_with("/") }
 
-fn split_side(words: [Word]) -> (Side?, [Word]) {
-  first = words.first() else return (none, words)
-  side =
-    Side.all.first_where(each_side => first.text == "/{each_side.name}") else return (none, words)
-  (side, words[1..])
+const total_key = "/total="
+
+// After any label, an example may give its dominant hand and its total, in either order.
+fn split_settings(words: [Word]) -> (Side?, Total?, [Word]) {
+  var dominant: Side? = none, total: Total? = none
+  for at, word in words {
+    if word.text.starts_with(total_key) and word.cut('=').1 is some(number) {
+      if total is not none { fail word.problem("{total_key} is given twice") }
+      total = Total { length: parse_length(number), position: word.position }
+    } else if dominant is none and side_of(word) is some(side) {
+      dominant = side
+    } else {
+      return (dominant, total, words[at..])
+    }
+  }
+
+  (dominant, total, [])
+}
+
+fn side_of(word: Word) -> Side? { Side.from_name(try word.text.strip_prefix("/")) }
+
+// A late total would otherwise be taken for a wrong ending, sign or name, by where it stands.
+fn check_no_total(word: Word) {
+  (before, some(_)) = word.text.cut_text(total_key) else return
+  fail Problem {
+    position: Position { ..word.position, column: word.position.column + before.char_count() },
+    message: "{total_key} only goes at the start, as a word by itself",
+  }
 }
 
 // An example may begin with a label such as (1a). If it doesn't, it's known by its line.

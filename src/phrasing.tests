@@ -33,6 +33,25 @@ test "an example may begin by naming its dominant hand" {
   expect mistake("YO /left YO") == "4: /left only goes at the start; later on, write /swap"
 }
 
+test "an example may give its total once, on either side of its dominant hand" {
+  fitted = phrase(each("(1) /left /total=90 YO", "/total=090 /left YO"))
+  expect fitted.total?.length == 90 and fitted.dominant == :left and fitted.steps.size == 1
+  expect phrase(each("YO", "(/total=90) YO")).total is none
+  expect mistake("/total=90 /left /total=90 YO") == "17: /total= is given twice"
+  expect mistake("/left /total=90 /right YO").starts_with("17: /right only goes at the start")
+  expect mistake("/total=90") == "1: this example has no signs"
+}
+
+test "a total is read like any other length" {
+  number = each("", "0", "-5", "+5", "2.4", "5=5", "5/left", "9223372036854775808")
+  expect mistake("/total={number} YO").starts_with("8: '{number}' isn't a length")
+}
+
+test "a total that comes later is reported, wherever it stands" {
+  before = each("ÁRBOL ", "/swap ", "[neg  ", "YO  & ", "YO   [", "PÁJARO", "YO   _", "/right")
+  expect mistake("{before}/total=90 YO") == "7: /total= only goes at the start, as a word by itself"
+}
+
 test "/swap changes the lead until the next one, and isn't a step" {
   expect phrase("A /swap B C /swap D").steps.map(step => step.lead)
     == [:dominant, :non_dominant, :non_dominant, :dominant]

@@ -34,7 +34,7 @@ pub fn each_example<E>(
       continue
     }
 
-    beats = notation.resolve(phrase.steps, lexicon) catch Mistakes(found) {
+    beats = notation.resolve(phrase.steps, lexicon, phrase.total) catch Mistakes(found) {
       problems.extend(found.problems)
       continue
     }
