@@ -244,3 +244,18 @@ test "a late or second total is reported" with scenarios {
   expect run("(1) YO /total=500 YO\n(2) /total=500 /total=500 YO\n")
     == CommandResult { exit_code: 1, stdout: expected, stderr: messages }
 }
+
+test "stretching makes room for phases that the dictionary's length has no time for"
+    with scenarios {
+  sign = "YO@a{"~b".repeat(200)}"
+  expect run(sign).stderr == "<stdin>:1:1: 200 ms is too short for the 201 phases of YO\n"
+  expect run("/total=200 {sign}").stderr
+    == "<stdin>:1:1: can't fit this example to 200 ms: 200 ms is too short for the 201 phases of YO\n"
+
+  stretched = run("/total=201 {sign}")
+  expect stretched.exit_code == 0 and stretched.stdout.count(",right place,") == 201
+}
+
+test "an example that can't be read isn't fitted" with scenarios {
+  expect run("/total=1 YO GATO YO").stderr == "<stdin>:1:13: GATO isn't in the dictionary\n"
+}

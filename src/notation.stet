@@ -20,7 +20,9 @@ pub fn resolve(steps: [Step], lexicon: Dictionary, total: Total? = none) -> List
 
   var beats = List<Beat>(), problems = Set<Problem>(), locations = Locations.new()
   for step in steps {
-    beats.push(beat(step, lexicon, edit locations)) catch problem {
+    beats.push(
+      beat(step, lexicon, edit locations, will_be_fitted: total is not none)
+    ) catch problem {
       problems.add(problem)
 
       // A sign after the mistake may name a location. Later steps that use the name aren't wrong.
@@ -35,7 +37,7 @@ pub fn resolve(steps: [Step], lexicon: Dictionary, total: Total? = none) -> List
   fitting.fit(beats, given) catch problem { fail Mistakes { problems: [problem] } }
 }
 
-fn beat(step: Step, lexicon: Dictionary, edit locations: Locations) -> Beat {
+fn beat(step: Step, lexicon: Dictionary, edit locations: Locations, will_be_fitted: Bool) -> Beat {
   // The holds and the signs keep their positions, which is where they may be reported.
   claim if succeeds { result.holds == step.holds }
   claim if succeeds and not step.signs.any(is_pause) {
@@ -64,7 +66,7 @@ fn beat(step: Step, lexicon: Dictionary, edit locations: Locations) -> Beat {
       or any pause_length(_, _) returned chosen { chosen == (result.length, result.length_origin) }
   }
 
-  claim if succeeds { result.is_long_enough() }
+  claim if succeeds and not will_be_fitted { result.is_long_enough() }
 
   // The gaze is written before the signs, and may give a name that they use.
   gaze = step.gaze.map(word => Cue {
@@ -85,7 +87,11 @@ fn beat(step: Step, lexicon: Dictionary, edit locations: Locations) -> Beat {
   }
 
   wanted = requests.map(request => request.sign(lexicon))
-  for sign in wanted { check_length(sign, length) }
+
+  // The phases of a fitted sign divide its new length, so that's the only one to check.
+  if not will_be_fitted {
+    for sign in wanted { check_length(sign, length) }
+  }
 
   Beat {
     length,
