@@ -46,7 +46,6 @@ pub fn parse(words: [Word]) -> Phrase fails Problem {
 
   (label, rest) = split_label(words)
   (dominant, total, body) = split_settings(rest)
-  for word in body { check_no_total(word) }
 
   var reader = Reader {}, at = 0
   while at < body.size { at += reader.read(body[at..]) }
@@ -100,6 +99,7 @@ fn Reader.span(self, words: [Word]) -> Span {
 
   bracket = words[0]
   if words.get(1) is some(name) and not name.is_punctuation() {
+    check_no_total(name)
     return Span { bracket, name, first_step: @steps.size }
   }
 
@@ -149,6 +149,7 @@ fn Reader.open_gaze(edit self, take span: Span) {
 fn Reader.read_step(edit self, words: [Word]) -> Int {
   require not words.is_empty()
 
+  check_no_total(words[0])
   if not is_sign(words[0]) {
     fail words[0].problem("expected a sign but found '{words[0].text}'")
   }
@@ -156,6 +157,7 @@ fn Reader.read_step(edit self, words: [Word]) -> Int {
   var signs: List<Word> = [words[0]], at = 1
   while words.get(at) is some(join) and join.text == "&" {
     next = words.get(at + 1)
+    if next is some(word) { check_no_total(word) }
     if next is some(sign) and is_sign(sign) {
       signs.push(sign)
     } else {

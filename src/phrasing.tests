@@ -52,6 +52,10 @@ test "a total that comes later is reported, wherever it stands" {
   expect mistake("{before}/total=90 YO") == "7: /total= only goes at the start, as a word by itself"
 }
 
+test "a total isn't blamed for a misspelled hand before it" {
+  expect mistake("/rigth /total=90 YO") == "1: expected a sign but found '/rigth'"
+}
+
 test "/swap changes the lead until the next one, and isn't a step" {
   expect phrase("A /swap B C /swap D").steps.map(step => step.lead)
     == [:dominant, :non_dominant, :non_dominant, :dominant]
