@@ -102,7 +102,8 @@ fn expect_reported(file: File, token: Token, typo: Typo) {
   if typo.is_name and token.names_location(token.text) { return }
 
   (intervals, messages) = file.run_with(token.replaced(typo.text))
-  at = token.before.size - if token.text is "swap" | "left" | "right" { "/".size } else { 0 }
+  at = token.before.size
+    - if token.text is "swap" | "left" | "right" | "total" { "/".size } else { 0 }
   elsewhere = messages.filter(message => not message.starts_with("{file.position(at)}: "))
   expect intervals == ""
   expect messages.size == elsewhere.size + 1

@@ -67,7 +67,18 @@ table Gap  | text: Str {
   comments | " # ¿\n# ?\n"
 }
 
-pub type Example { has_label: Bool, dominant: Hand?, first: Step, rest: List<Step>, gap: Gap }
+// `is_first` puts it before /left or /right. Few examples with a written length can be fitted, so
+// the steps' lengths are left out unless it `keeps_lengths`.
+data Total { ms: Length, is_first: Bool, keeps_lengths: Bool }
+
+pub type Example {
+  has_label: Bool,
+  dominant: Hand?,
+  total: Total?,
+  first: Step,
+  rest: List<Step>,
+  gap: Gap,
+}
 
 // This is written where a length is needed, and none was drawn.
 const spare_ms = 400
@@ -82,13 +93,19 @@ data Column { start: Int, end: Int, rows: Map<Text, Text>, joined: Set<Text> }
 // A line of the CSV's face tier. It has no end while its bracket is open.
 data Expression { caption: Text, start: Int, end: Int? }
 
+// What a step needs of a total. `phases` has each sign's gloss, and its greatest number of phases.
+data Need { ms: Length, is_written: Bool, phases: List<(Text, Int)> }
+
 pub type Model {
   dictionary: Dictionary,
   label: Text,
   pub readonly first_line: Int,
   dominant: Hand,
   lead: Hand,
-  is_careless: Bool,  // whether it may write phases that can't be inherited, or have no time
+  is_careless: Bool,  // whether it may write phases or a total that get the example skipped
+  total: Int?,
+  fitted: List<Int>? = none,  // each step's new length
+  needs: List<Need> = [],
   held: List<Hand> = [],
   faces: List<Text> = [],
   gaze: Text? = none,
@@ -110,11 +127,69 @@ pub fn Model.new(
 ) -> Model {
   dominant = example.dominant else usual
   label = if example.has_label { "año {first_line}" } else { "line {first_line}" }
-  var model = Model { dictionary, label, first_line, dominant, lead: dominant, is_careless }
-  if example.has_label { model.text.add("({label})") }
-  model.text.add(option("/", example.dominant))
-  model.step(example.first)
-  for step in example.rest { model.step(step) }
+  blank = Model {
+    dictionary,
+    label,
+    first_line,
+    dominant,
+    lead: dominant,
+    is_careless,
+    total: example.total?.ms,
+  }
+
+  var unfitted = write_out(blank, example)
+  total = example.total else return unfitted
+  if unfitted.mistakes != "" { return unfitted }
+
+  fitted = shares(unfitted.needs, total.ms)
+  reason = misfit(unfitted.needs, fitted) else return write_out(Model { ..blank, fitted }, example)
+
+  // A careful author gives the one total that's sure to fit.
+  if not is_careless {
+    return write_out(Model { ..blank, total: unfitted.needs.sum(need => need.ms) }, example)
+  }
+
+  at = unfitted.text.find_bytes("/total=") else panic("it was written")
+  unfitted.mistakes = unfitted.message(at, "can't fit this example to {total.ms} ms: {reason}")
+  unfitted.messages = unfitted.mistakes
+  unfitted
+}
+
+// A step that would have started at t starts at t × N / T, rounded down, and the last ends at N.
+fn shares(needs: [Need], total: Length) -> List<Int> {
+  whole = needs.sum(need => need.ms)
+  starts = List.filled_by(needs.size, i => needs[..i].sum(need => need.ms) * total / whole)
+  List.filled_by(needs.size, i => (starts.get(i + 1) else total) - starts[i])
+}
+
+fn misfit(needs: [Need], fitted: [Int]) -> Text? {
+  for i, need in needs {
+    glosses = need.phases.map(((gloss, _)) => gloss).join(" & ")
+    (name, ms) = (if glosses == "" { "a pause" } else { glosses }, fitted[i])
+    if ms == 0 { return "{name} would get no time" }
+    if need.is_written and ms != need.ms {
+      return "{name} would last {ms} ms, but is written as {need.ms}"
+    }
+
+    for (gloss, count) in need.phases {
+      if count > ms {
+        return "{ms} ms is too short for the {count} phases of {gloss}"
+      }
+    }
+  }
+
+  none
+}
+
+fn write_out(take model: Model, example: Example) -> Model {
+  if example.has_label { model.text.add("({model.label})") }
+  (side, total) = (option("/", example.dominant), option("/total=", model.total))
+  settings = if example.total?.is_first == true { "{total} {side}" } else { "{side} {total}" }
+  model.text.add(settings.trim())
+  for step in [example.first] + example.rest {
+    model.step(if example.total?.keeps_lengths == false { Step { ..step, ms: none } } else { step })
+  }
+
   model.text.add("}".repeat(model.held.size))
   model.close_faces(model.faces.size)
   if model.gaze is not none { model.text.add(">") }
@@ -394,7 +469,9 @@ fn Model.step(edit self, drawn: Step) {
   step = if @is_careless { drawn } else { @unhurried(drawn) }
   held_before = copy @held
   (is_same_face, is_same_gaze) = @mark(step.marks)
-  (written_ms, length) = (@written_length(step), @length(step))
+  written_ms = @written_length(step)
+  length = if @fitted is some(lengths) { lengths[@needs.size] } else { @length(step) }
+  @needs.push(Need { ms: @length(step), is_written: written_ms is not none, phases: [] })
 
   var rows = @held_rows()
   @make_signs(step.signs, written_ms, length, edit rows)
@@ -497,7 +574,8 @@ fn Model.make_signs(
     at = @text.size
     Wish { rows: wanted, refusals } = @sign(sign, ms)
     for refusal in refusals { refused.push(@message(at, "{sign.gloss.text} {refusal}")) }
-    if most_phases(wanted) > length {
+    @needs[@needs.size - 1].phases.push((sign.gloss.text, most_phases(wanted)))
+    if most_phases(wanted) > length and @total is none {
       phases = "the {most_phases(wanted)} phases of {sign.gloss.text}"
       hurried.push(@message(at, "{length} ms is too short for {phases}"))
     }
