@@ -46,3 +46,18 @@ test "$(grep -c ',left place,.*,mirrored,' out)" = 100000
 grep -qx 'line 1,right,left place,100000,100400,a,held,' out
 "$PROGRAM" dict phased --width 80 > out
 test "$(awk 'length > 80' out | wc -l)" -eq 0
+
+# The long example again, with a millisecond for each of its 50,001 signs, and then with one too few.
+{ printf '/total=50001 '; cat long; } > fitted
+"$PROGRAM" dict fitted --format csv > out
+test "$(grep -c ',length,.*,1,dictionary,$' out)" = 50001
+grep -qx 'line 1,right,left shape,1,50001,B,held,' out
+grep -qx 'line 1,right,face,1,50001,question,written,' out
+"$PROGRAM" dict fitted --width 80 > out
+test "$(awk 'length > 80' out | wc -l)" -eq 0
+
+{ printf '/total=50000 '; cat long; } > cramped
+code=0
+"$PROGRAM" dict cramped > out 2> err || code=$?
+test "$code" = 1
+test "$(cat err)" = "cramped:1:1: can't fit this example to 50000 ms: S0 would get no time"
