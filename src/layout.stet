@@ -21,6 +21,9 @@ pub fn lay_out(label: Str, beats: [Beat], dominant: Side) -> Translation {
     result.sheet.dominant == dominant and is_timed(beats, result.sheet.times)
   }
 
+  // The sheet ends at the sum of its beats' lengths.
+  claim if succeeds { result.sheet.times.last() == beats.sum(beat => beat.length) }
+
   // A hand never has two shapes.
   claim if succeeds {
     every side: Side {

@@ -17,9 +17,12 @@ pub fn resolve(steps: [Step], lexicon: Dictionary, total: Total? = none) -> List
   // No step is left out, and nothing is put in the place of one that has a mistake.
   claim if succeeds { result.size == steps.size and beat never failed }
   claim if succeeds { result.all(each_beat => each_beat.is_long_enough()) }
+  claim if succeeds and total is some(given) { fitting.duration(result) == given.length }
 
   var beats = List<Beat>(), problems = Set<Problem>(), locations = Locations.new()
-  for step in steps {
+  for index, step in steps {
+    invariant if problems.is_empty() { beats.size == index and beat never failed }
+
     beats.push(
       beat(step, lexicon, edit locations, will_be_fitted: total is not none)
     ) catch problem {
@@ -33,6 +36,7 @@ pub fn resolve(steps: [Step], lexicon: Dictionary, total: Total? = none) -> List
   }
 
   if not problems.is_empty() { fail Mistakes { problems: problems.keys() } }
+  prove beats.size == steps.size
   given = total else return beats
   fitting.fit(beats, given) catch problem { fail Mistakes { problems: [problem] } }
 }
@@ -90,7 +94,11 @@ fn beat(step: Step, lexicon: Dictionary, edit locations: Locations, will_be_fitt
 
   // The phases of a fitted sign divide its new length, so that's the only one to check.
   if not will_be_fitted {
-    for sign in wanted { check_length(sign, length) }
+    for i, sign in wanted {
+      invariant wanted[..i].all(checked => checked.fits(length))
+
+      check_length(sign, length)
+    }
   }
 
   Beat {

@@ -29,6 +29,7 @@ pub data TooLong {}
 
 pub fn expand(beats: [Beat]) -> Timeline {
   claim if succeeds { is_timed(beats, result.times) and result.fits(beats) }
+  claim if succeeds { result.times.last() == beats.sum(beat => beat.length) }
   claim fails == (beats.sum(beat => beat.length) > Int.max_value())
 
   // At every moment of a hold, the hand is as it was a millisecond before that beat. Before the
@@ -117,6 +118,7 @@ pub spec fn is_timed(beats: [Beat], times: [Int]) -> Bool {
 
 fn boundaries(beats: [Beat]) -> List<Int> {
   claim if succeeds { is_timed(beats, result) and is_rising(result) }
+  claim if succeeds { result.last() == beats.sum(beat => beat.length) }
   claim fails == (beats.sum(beat => beat.length) > Int.max_value())
 
   var times: List<Int> = [0], now = 0

@@ -1,5 +1,6 @@
 // Takes a file of examples through every stage, from its words to the rows that are printed.
 import ./dictionary { Dictionary }
+import ./fitting
 import ./layout { lay_out }
 import ./notation
 import ./phrasing
@@ -26,6 +27,12 @@ pub fn each_example<E>(
 
   // No example is laid out with a phase that would have no time.
   claim before lay_out(_, beats, _) { beats.all(beat => beat.is_long_enough()) }
+
+  // An example with a total ends at exactly that time.
+  claim before lay_out(_, beats, _) {
+    last parse_with_new_label(_, _) returned phrase
+      and if phrase.total is some(total) { fitting.duration(beats) == total.length }
+  }
 
   var problems = List<Problem>(), labels = Set<Text>()
   for words in phrasing.split_examples(text) {
