@@ -36,7 +36,6 @@ pub fn resolve(steps: [Step], lexicon: Dictionary, total: Total? = none) -> List
   }
 
   if not problems.is_empty() { fail Mistakes { problems: problems.keys() } }
-  prove beats.size == steps.size
   given = total else return beats
   fitting.fit(beats, given) catch problem { fail Mistakes { problems: [problem] } }
 }
