@@ -48,6 +48,7 @@ bracket, `&` or `\` beside it counts as a space, so `#(1) YO` is a comment too.
 |-|-|
 | `(1a)` | A label, at the very start. It can't contain parentheses. |
 | `/left`, `/right` | This example's dominant hand, before its first sign. |
+| `/total=2400` | The [whole example's length](#fitting-an-example-to-its-clip) in milliseconds, at its start. |
 | `CASA` | A sign, as the dictionary has it. |
 | `CASA@a` | The sign at another place. This goes before any `/`. |
 | `CASA@casa=a`, then `IR@casa` | A name for a place, for the rest of the example. |
@@ -127,6 +128,43 @@ phases of a detail than it has milliseconds is reported as `too short`, and its 
 
 A movement, an expression and the gaze can't have phases.
 
+## Fitting an example to its clip
+`/total=2400` says that an example lasts 2400 ms. It's a word by itself, and goes once at the start,
+after any label and on either side of `/left` or `/right`. It's for that example alone. The fourth
+sample is `(4) /left /total=2400 YO IR CASA`, whose signs would have lasted 200, 400 and 500 ms:
+
+```
+(4) left hand dominant
+ms           0        436       1309             2400
+gloss        |YO      |IR       |CASA            |
+length       |(436)   |(873)    |(1091)          |
+right sign                      |(CASA)          |
+right shape                     |(~B)            |
+right place                     |(~centro)       |
+right move                      |(~hacia-contra) |
+left sign    |YO      |IR       |CASA            |
+left shape   |(1)     |(1)      |(B)             |
+left place   |(pecho) |(centro) |(centro)        |
+left move    |(toque) |(arco)   |(hacia-ipsi)    |
+face         |(neutra) --------------------------|
+gaze         |(interlocutor) --------------------|
+```
+
+**Fitted times are an estimate, and not a measurement.** Only the total comes from the video. The
+signs and pauses are stretched or shrunk in proportion: if the example would have lasted T and its
+total is N, one that would have started at t starts at t × N / T, rounded down, and the last ends at N.
+
+Signs joined by `&` still share a length, and a sign that isn't made still takes its share. Holds,
+expressions and the gaze cover the same signs, and phases divide their sign's new length. The `length`
+tier shows the new lengths, with the marks that they had before.
+
+An example is reported at its `/total=` with `can't fit`, and skipped, in these cases:
+- A sign or pause would get no time.
+- A sign would get fewer milliseconds than it has phases.
+- A length that you wrote would change, as in `/total=1000 YO/300 IR`. What's marked as written is
+  always just what you wrote, so leave out that length or the total. A pause can go without one if the
+  dictionary has a `default ms=`.
+
 ## The CSV
 In the `face` tier, each pair of `[ ]` is one line, from the start of its first sign or pause to the
 end of its last. So `[pregunta YO TRISTE YO]` has one line for `pregunta`, 0 to 800, and one for
@@ -175,6 +213,12 @@ proved of its rows and messages:
   those for a right-handed one with the hands' intervals exchanged. No time changes, and nor does any
   other row.
 
+**Fitting.** Once an example and its `/total=` have been read, these are proved:
+- If it's laid out, it ends at exactly its total.
+- Fitting starts each sign and pause at the time that the rule above gives. It changes nothing but
+  lengths, and never a written one.
+- Fitting refuses an example in just the three cases above.
+
 **The face's lines.** Once it's known which signs and pauses each expression covers, these are proved
 of the list from which the CSV's `face` tier is written:
 - An expression that covers one run of signs and pauses, as a pair of `[ ]` does, is listed exactly
@@ -198,14 +242,15 @@ these are proved:
 - Reading a location never changes the place of a name that was already given.
 
 **Where the proofs stop.** They don't cover reading the dictionary, joining lines at a `\`, splitting
-an example into words, endings and phases, matching brackets, labels, `/swap`, choosing between
-`/left`, `/right` and `--dominant`, or what a mirroring or base hand does. They're proved a stage at a
-time, and don't all cover the code that hands one stage's result to the next. They don't say that a
-good example is accepted and printed, that a skipped one gets its message, such as `can't inherit` or
-`too short`, or that a location's name is carried from one sign or phase to the next. Apart from the
-face's lines, they say what a row has at each moment, and not where its intervals are joined or split,
-so not how many signs or phases the CSV counts. They end before the wording of a message, and before
-the chart's columns and the text of the chart, the CSV and standard error.
+an example into words, endings and phases, matching brackets, labels, reading `/total=`, `/swap`,
+choosing between `/left`, `/right` and `--dominant`, or what a mirroring or base hand does. They're
+proved a stage at a time, and don't all cover the code that hands one stage's result to the next. They
+don't say that a good example is accepted and printed, that a skipped one gets its message, such as
+`can't inherit`, `too short` or `can't fit`, or that a location's name is carried from one sign or
+phase to the next. Apart from the face's lines, they say what a row has at each moment, and not where
+its intervals are joined or split, so not how many signs or phases the CSV counts. They end before the
+wording of a message, and before the chart's columns and the text of the chart, the CSV and standard
+error.
 
 **Those are only tested,** by single cases and in two more ways:
 - A separate model writes dictionaries and files of examples. The whole program has to give its CSV,

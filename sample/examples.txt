@@ -7,3 +7,6 @@
 
 # I give it to Ana, and she gives it to someone else. Each DAR is one sign, which opens as it travels.
 (3) DAR@~ana=a DAR@ana~centro~b
+
+# The clip lasts 2.4 seconds, so the dictionary's lengths are stretched to fill it.
+(4) /left /total=2400 YO IR CASA

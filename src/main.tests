@@ -535,6 +535,7 @@ test "the samples have no mistakes, and the README shows their real chart" with 
     output = run_command("dict in")
     expect output.exit_code == 0
     expect readme.contains(output.stdout.cut_text("\n(2)").0)
-    expect output.stdout.cut_text("\n(3)").1 is some(verbs) and readme.contains(verbs.trim())
+    charts = output.stdout.split_text("\n(").list()[1..]
+    expect charts.size == 4 and charts[2..].all(shown => readme.contains(shown.trim()))
   })
 }
