@@ -194,18 +194,20 @@ used, 3 if the output couldn't be written, and 141 if its reader went away, as `
 last two, the examples' messages aren't printed.
 
 ## What's proved, and what's tested
+The proofs cover the steps between reading your files and printing the result. Reading and printing
+are only tested.
+
 **The hands and the times.** Once an example has been read into signs, lengths and holds, these are
 proved of its rows and messages:
 - No row of the chart has two intervals at one moment, and a hand never has two shapes.
 - At every moment of a hold, the hand has the sign, shape and place that it had just before, marked as
   held, and no movement. A hand that was at rest stays so, and the hold gets a message at its bracket.
-- A sign gets a message at its line and column, and goes in the `not made` row, just when it needs a
-  hand that's held or is making an earlier sign of the same `&`. Neither hand makes it. Every other
-  sign is shown in full, for its whole length.
-- A run with either kind of message never exits with 0.
-- The phases of a sign that's made all appear, in the order given, for a millisecond or more. Each is
-  shown from its own start, by the rule above, until the next one's, and they fill the sign exactly.
-  An example in which a phase would have no time is never laid out.
+- A sign that needs a held hand, or one that's making an earlier sign of the same `&`, gets a message
+  at its line and column. It goes in the `not made` row, and neither hand makes it. Every other sign
+  is shown in full, for its whole length, with no such message.
+- A run with one of those messages, about a hold or a sign, never exits with 0.
+- The phases of a sign that's made all appear, in the order given, for a millisecond or more. They
+  start at the times given under [Phases](#phases), and fill the sign exactly.
 - A hand that isn't held and isn't making a sign is at rest.
 - The first sign starts at 0, and each sign or pause lasts for its length and ends as the next starts.
   Its gloss, length, expressions and gaze are shown for all of that time, whatever phases it has.
@@ -214,10 +216,13 @@ proved of its rows and messages:
   other row.
 
 **Fitting.** Once an example and its `/total=` have been read, these are proved:
-- If it's laid out, it ends at exactly its total.
-- Fitting starts each sign and pause at the time that the rule above gives. It changes nothing but
-  lengths, and never a written one.
-- Fitting refuses an example in just the three cases above.
+- Unless it's skipped, it ends at exactly its total.
+- Each sign and pause starts at the time given under [Fitting](#fitting-an-example-to-its-clip).
+  Nothing changes but lengths, and never a written one.
+- Fitting refuses an example in just the three cases listed there.
+
+Two of the rules above are checked on every example: that each phase has some time, and that fitting
+changes no written length. What's proved is that an example that would break one is skipped.
 
 **The face's lines.** Once it's known which signs and pauses each expression covers, these are proved
 of the list from which the CSV's `face` tier is written:
@@ -229,28 +234,31 @@ of the list from which the CSV's `face` tier is written:
 
 **Written and inherited.** Once the brackets have been matched and a sign's endings have been read,
 these are proved:
-- The leading hand of a sign gets the shapes, places and movement that were written for it, and the
-  sign has none that's marked as written but wasn't. The second hand's gloss is marked as written
-  just when an ending called for that hand.
-- Each of the leading hand's other phases is the dictionary's of the same number, and is marked so. If
-  that hand wasn't dominant at the start, a place is its mirror image.
-- A written length wins, and is marked as written. Otherwise the length is the slowest sign's, or the
-  default for a pause, and is marked as the dictionary's.
+- The leading hand of a sign gets the shapes, places and movement that you wrote for it. Neither hand
+  has one that's marked as written but wasn't. The second hand's gloss is marked as written just when
+  `/2h` called for that hand.
+- Where you wrote no shape or place, or left a phase empty, the leading hand has the dictionary's,
+  marked so. If that hand wasn't dominant at the start, such a place is its mirror image. Inheriting
+  and mirroring the dictionary's movement is only tested.
+- A written length wins, and is marked as written. Any other is marked as the dictionary's. It's the
+  slowest sign's, or the default for a pause, unless `/total=` then stretches or shrinks it.
 - The expressions that are marked as written are just those of the brackets around the sign. The
   others are the signs' own, or the default if there would be none.
 - Inside `< >` the gaze is on the written place, and marked as written. Elsewhere it's the default.
 - Reading a location never changes the place of a name that was already given.
 
-**Where the proofs stop.** They don't cover reading the dictionary, joining lines at a `\`, splitting
-an example into words, endings and phases, matching brackets, labels, reading `/total=`, `/swap`,
-choosing between `/left`, `/right` and `--dominant`, or what a mirroring or base hand does. They're
-proved a stage at a time, and don't all cover the code that hands one stage's result to the next. They
-don't say that a good example is accepted and printed, that a skipped one gets its message, such as
-`can't inherit`, `too short` or `can't fit`, or that a location's name is carried from one sign or
-phase to the next. Apart from the face's lines, they say what a row has at each moment, and not where
-its intervals are joined or split, so not how many signs or phases the CSV counts. They end before the
-wording of a message, and before the chart's columns and the text of the chart, the CSV and standard
-error.
+**Where the proofs stop.** They don't cover:
+- Reading the dictionary, joining lines at a `\`, splitting an example into words, endings and phases,
+  matching brackets, and reading labels and `/total=`.
+- Which hand is dominant or leads a sign, by `/left`, `/right`, `--dominant`, `/swap` and `/nd`.
+- Whether a sign needs its second hand, and what a mirroring or base hand does.
+- That a location's name is carried from one sign or phase to the next.
+- That a good example is accepted and printed, or that a skipped one gets exit code 1 and its message,
+  such as `can't inherit`, `too short` or `can't fit`.
+- Where a row's intervals are joined or split, apart from the face's lines. So the number of signs or
+  phases that the CSV counts isn't proved.
+- The wording of messages, the chart's columns, and the text that's printed.
+- Some of the code that passes one step's result to the next, since each step is proved by itself.
 
 **Those are only tested,** by single cases and in two more ways:
 - A separate model writes dictionaries and files of examples. The whole program has to give its CSV,
@@ -260,4 +268,4 @@ error.
   A damaged example has to print nothing and leave the others unchanged, and a damaged dictionary has
   to stop the run.
 
-None of these rules is left to a check at run time. It's only tested that the program doesn't crash.
+It's only tested that the program doesn't crash.
