@@ -285,6 +285,49 @@ test "an example that's cut off uses its label, and gets no other message" with 
   })
 }
 
+fn comment_ends(position: Str) -> Text {
+  "<stdin>:{position}: this comment ends in '\\', but the next line starts a new example\n"
+}
+
+test "an example that a comment cuts in two is reported, and not printed" with scenarios {
+  with_spanish_tool(() => {
+    expect run_csv("(1) /left YO # note \\\nIR\n(2) YO\n")
+      == CommandResult { ..run_csv("(2) YO"), exit_code: 1, stderr: comment_ends("1:21") }
+  })
+}
+
+test "so is the rest of an example whose first line is commented out" with scenarios {
+  with_spanish_tool(() => {
+    expect run_csv("(1) YO\n# (2) /left YO \\  \n    IR \\\n    YO\n(3) IR\n")
+      == CommandResult { ..run_csv("(1) YO\n(3) IR"), exit_code: 1, stderr: comment_ends("2:16") }
+  })
+}
+
+test "both halves of a cut example use their labels" with scenarios {
+  with_spanish_tool(() => {
+    stderr = comment_ends("1:15")
+      + "<stdin>:3:1: the label (1) is already used\n"
+      + "<stdin>:4:1: the label (2) is already used\n"
+    expect run_csv("(1) YO # note \\\n(2) IR\n(1) IR\n(2) YO\n(3) YO\n")
+      == CommandResult { ..run_csv("(3) YO"), exit_code: 1, stderr }
+  })
+}
+
+test "each cut is reported, and nothing else about the pieces" with scenarios {
+  with_spanish_tool(() => {
+    stderr = comment_ends("1:13") + comment_ends("2:8")
+    expect run_csv("(1) A\u{301}RBOL # \\\n(1) ] #\\\nYO \\\n")
+      == CommandResult { exit_code: 1, stdout: export.header, stderr }
+  })
+}
+
+test "every line of an example may be commented out, or just a middle one" with scenarios {
+  with_spanish_tool(() => {
+    expect run_csv("# (1) YO \\\n#    IR\n(2) YO \\\n# IR \\\nYO\n(3) IR # note \\\n\n(4) YO\n")
+      == CommandResult { stdout: run_csv("(2) YO YO\n(3) IR\n(4) YO").stdout }
+  })
+}
+
 test "a CR by itself ends a comment, an example and a line of the dictionary" with scenarios {
   with_tool(() => {
     expected = run_csv("# Ana\nME\nBIRD\n")
