@@ -23,6 +23,8 @@
     no gap or overlap.
 11. Phases never change when a sign starts or ends, or how many signs the CSV counts.
 12. An example with `/total=N` that's printed ends at exactly N.
+13. An example that starts on the line after a comment ending in `\` is never printed, and the `\` is
+    reported.
 
 ## Other rules
 - Names are compared exactly, with their capitals and accents, however an accent was typed. They
@@ -33,7 +35,10 @@
   it, as in CR LF. A column counts characters, and `Á` is one however it was typed.
 - A blank line ends an example even after a `\`. A line with only a comment doesn't.
 - A `\` with no more words before a blank line or the file's end is its example's only message, even
-  if the label is wrong or already used. The example is skipped, and its label counts as used.
+  if the label is wrong or already used, unless `comment ends` applies instead. The example is skipped,
+  and its label counts as used.
+- A `\` alone on its line can start an example, so a comment that ends in `\` just above it is reported.
+- Each comment that cuts an example is reported, even if an earlier one has that example skipped.
 - If several lines in a row end with `\` and nothing follows, only the last `\` is reported.
 - Every bracket has to be closed in its example, and cover at least one sign or pause.
 - A held hand has no movement. Holding a hand that's at rest is reported, and it stays at rest.

@@ -189,6 +189,15 @@ An example is also reported and skipped if a `\` leads nowhere, because a blank 
 comes before any more words. That goes for a `\` alone on its line too. Lines with only a comment may
 come between the lines of an example, and what follows a blank line is always a new one.
 
+A `\` in a comment continues nothing, so write `YO \ # note` and not `YO # note \`. If a comment ends
+in `\`, apart from spaces, and the very next line starts a new example, that `\` is reported with
+`comment ends`. The new example is skipped, and so is any that ends on the comment's line. They get no
+other kind of message, and their labels count as used. You can still comment out every line of a long
+example, or just a middle one, and a dictionary's comment may end in anything.
+
+**Commenting out just an example's last line can join it to the next, with no message.** The lines
+`YO \`, `# IR` and `CASA` give YO CASA, since that comment may be a note.
+
 The exit code is 1 if an example was reported, 2 if the options, a file or the dictionary can't be
 used, 3 if the output couldn't be written, and 141 if its reader went away, as `head` does. With the
 last two, the examples' messages aren't printed.
@@ -250,6 +259,7 @@ these are proved:
 **Where the proofs stop.** They don't cover:
 - Reading the dictionary, joining lines at a `\`, splitting an example into words, endings and phases,
   matching brackets, and reading labels and `/total=`.
+- Finding the comments that cut an example.
 - Which hand is dominant or leads a sign, by `/left`, `/right`, `--dominant`, `/swap` and `/nd`.
 - Whether a sign needs its second hand, and what a mirroring or base hand does.
 - That a location's name is carried from one sign or phase to the next.
@@ -260,12 +270,14 @@ these are proved:
 - The wording of messages, the chart's columns, and the text that's printed.
 - Some of the code that passes one step's result to the next, since each step is proved by itself.
 
-**Those are only tested,** by single cases and in two more ways:
+**Those are only tested,** by single cases and in three more ways:
 - A separate model writes dictionaries and files of examples. The whole program has to give its CSV,
   messages and exit code exactly, and a chart that reads back as the same intervals.
 - Those files are damaged by misspellings, stray marks, open brackets, a `\` that leads nowhere, and
   repeated lines or settings in the dictionary. Each mistake has to be reported at its line and column.
   A damaged example has to print nothing and leave the others unchanged, and a damaged dictionary has
   to stop the run.
+- Files are drawn a line at a time, with comments that end in `\`. Each that cuts an example has to be
+  reported, with nothing printed for the pieces, and no other example may change.
 
 It's only tested that the program doesn't crash.

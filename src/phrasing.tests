@@ -7,7 +7,8 @@ fn mistake(text: Str) -> Text {
 
 test "an example is a line, or several that end with a backslash" {
   examples = split_examples("A B\r\n\n# note\nC\\ # more\n  # note\n D\n E\n\\")
-  expect examples.map(words => words.map(word => word.text).join(" ")) == ["A B", "C D", "E", "\\"]
+  expect examples.map(example => example.words.map(word => word.text).join(" "))
+    == ["A B", "C D", "E", "\\"]
 }
 
 test "a blank line ends an example, even after a backslash" {

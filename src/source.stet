@@ -31,9 +31,12 @@ pub fn lines(text: Str) -> List<Str> {
   })
 }
 
-// Splits a line into words, up to its comment. A # only starts one if it stands alone, because
-// glosses such as #BANCO are common.
-pub fn words(line: Str, line_number: Int) -> List<Word> {
+// Splits a line into words, up to its comment.
+pub fn words(line: Str, line_number: Int) -> List<Word> { words_and_comment(line, line_number).0 }
+
+// Returns the words before a line's comment, and those of the comment. A # only starts one if it
+// stands alone, because glosses such as #BANCO are common.
+pub fn words_and_comment(line: Str, line_number: Int) -> (List<Word>, List<Word>) {
   var found = List<Word>(), column = 0, is_in_word = false
 
   // Keyboards differ in whether Á is one character or two.
@@ -52,8 +55,9 @@ pub fn words(line: Str, line_number: Int) -> List<Word> {
     is_in_word = not is_punctuation(c)
   }
 
-  if found.find_where(word => word.text == "#") is some(comment) { found.truncate(comment) }
-  found
+  start = found.find_where(word => word.text == "#") else return (found, [])
+  comment = found.split_off(start)
+  (found, comment)
 }
 
 // Puts words back together, with one space wherever they were apart.

@@ -35,7 +35,19 @@ pub fn each_example<E>(
   }
 
   var problems = List<Problem>(), labels = Set<Text>()
-  for words in phrasing.split_examples(text) {
+  for example in phrasing.split_examples(text) {
+    words = example.words
+    if example.cut_above is some(backslash) {
+      problems.push(
+        backslash.problem("this comment ends in '\\', but the next line starts a new example")
+      )
+    }
+
+    if example.cut_above is not none or example.is_cut_short {
+      reserve_label(words, edit labels)
+      continue
+    }
+
     phrase = parse_with_new_label(words, edit labels) catch problem {
       problems.push(problem)
       continue
@@ -63,8 +75,7 @@ pub fn each_example<E>(
 // it has a mistake, or a later one would be printed in its place.
 fn parse_with_new_label(words: [Word], edit labels: Set<Text>) -> Phrase {
   if phrasing.final_backslash(words) is some(backslash) {
-    // This is the example's only message, even if its label is wrong too.
-    use_label(words, edit labels) catch _ {}
+    reserve_label(words, edit labels)
     fail backslash.problem("this '\\' continues the example, but nothing follows")
   }
 
@@ -76,4 +87,9 @@ fn use_label(words: [Word], edit labels: Set<Text>) {
   (label, _) = phrasing.split_label(words)
   if labels.has(label) { fail words[0].problem("the label ({label}) is already used") }
   labels.add(label)
+}
+
+// For an example that's skipped, and gets no more messages even if its label is wrong too.
+fn reserve_label(words: [Word], edit labels: Set<Text>) {
+  use_label(words, edit labels) catch _ {}
 }
