@@ -328,6 +328,61 @@ test "every line of an example may be commented out, or just a middle one" with 
   })
 }
 
+fn invisible(place: Str, code: Str) -> Text {
+  "{place}: there's an invisible character here, U+{code}\n"
+}
+
+test "an invisible character can't make a second label that looks like the first" with scenarios {
+  with_spanish_tool(() => {
+    stderr = invisible("<stdin>:1:3", "200B")
+    expect run_csv("(1\u{200b}) YO\n(1) IR\n")
+      == CommandResult { ..run_csv("(1) IR"), exit_code: 1, stderr }
+  })
+}
+
+test "nor can it make a name seem to move" with scenarios {
+  with_spanish_tool(() => {
+    stderr = invisible("<stdin>:1:20", "00AD")
+    expect run_csv("(1) YO@casa=a IR@ca\u{ad}sa=centro\n(2) YO\n")
+      == CommandResult { ..run_csv("(2) YO"), exit_code: 1, stderr }
+  })
+}
+
+test "each invisible character in the dictionary is reported, and stops the run" with scenarios {
+  with_spanish_tool(() => {
+    write_file("dict", "{spanish_dictionary}\nsign YO\u{2060}\u{200d} shape=B place=a")
+    stderr = invisible("dict:10:8", "2060") + invisible("dict:10:9", "200D")
+    expect run_csv("YO") == CommandResult { exit_code: 2, stderr }
+  })
+}
+
+test "an example uses its label if the invisible character is outside it" with scenarios {
+  with_spanish_tool(() => {
+    (example, column) = each(("(1) YO\u{feff}", 7), ("\u{feff}(1) YO", 1))
+    stderr =
+      invisible("<stdin>:2:{column}", "FEFF") + "<stdin>:3:1: the label (1) is already used\n"
+    expect run_csv("\n{example}\n(1) IR")
+      == CommandResult { exit_code: 1, stdout: export.header, stderr }
+  })
+}
+
+test "only a message about a backslash replaces one about an invisible character" with scenarios {
+  with_spanish_tool(() => {
+    expect run_csv("(1) YO\n(1) ] \\\n\u{200e} \u{200b}").stderr == invisible("<stdin>:3:1", "200E")
+    expect run_csv("YO\u{200b} \\").stderr == nothing_follows("1:5")
+    expect run_csv("YO\u{200b} # \\\n\u{200b}").stderr == comment_ends("1:7")
+  })
+}
+
+test "a comment may have invisible characters, and a file one byte order mark" with scenarios {
+  with_spanish_tool(() => {
+    expected = CommandResult { stdout: run_csv("YO").stdout }
+    write_file("dict", "\u{feff}# pasted\u{200b} \\\n{spanish_dictionary}")
+    expect run_csv("\u{feff}YO # pasted\u{200b}") == expected
+    expect run_csv("\u{feff}\u{feff}YO").stderr == invisible("<stdin>:1:1", "FEFF")
+  })
+}
+
 test "a CR by itself ends a comment, an example and a line of the dictionary" with scenarios {
   with_tool(() => {
     expected = run_csv("# Ana\nME\nBIRD\n")
