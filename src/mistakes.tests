@@ -1,5 +1,6 @@
 // Damages the model's examples and dictionaries, and checks that each mistake is reported where it
 // is, that nothing is guessed in its place, and that the other examples are unchanged.
+import unicode
 import server/scenarios { CommandResult, run_command }
 import ./main
 import ./model { Dictionary, Example, Model, position_after }
@@ -206,6 +207,45 @@ test "an example that stops at a backslash is reported there, whatever it had so
   expect output.stderr == "{file.above.messages}<stdin>:{messages[0]}\n"
 }
 
+const invisible_chars = "\u{ad}\u{200b}\u{200c}\u{200d}\u{200e}\u{200f}"
+  + "\u{2060}\u{2061}\u{2062}\u{2063}\u{2064}\u{feff}"
+
+fn invisible_message(c: Char) -> Text {
+  "there's an invisible character here, U+{Int(c).hex(4).upper_ascii()}"
+}
+
+// Cuts the text anywhere that a new letter wouldn't be in a comment, or change how a line ends.
+fn cut_among_words(text: Str, choice: u16) -> (Str, Str) {
+  places = unicode.char_indices(text).map(((at, _)) => at).filter(at => {
+    line = text[..at].cut_last('\n').1 else text[..at]
+    is_in_comment = line.contains("# ") or line.ends_with("#") or text[at..].starts_with("# ")
+    not is_in_comment and not line.has('\\') and not line.has('\r')
+  })
+
+  at = choose(places, choice) else panic("the text has words")
+  (text[..at], text[at..])
+}
+
+test "an invisible character is its example's only message, wherever it is" (
+  draft: Draft,
+  choice: u16,
+) with scenarios {
+  file = draft.file()
+  (before, after) = cut_among_words(file.middle.text, choice)
+  for c in invisible_chars.chars {
+    (intervals, messages) = file.run_with("{before}{c}{after}")
+    expect intervals == ""
+    expect messages == ["{file.position(before.size)}: {invisible_message(c)}"]
+  }
+}
+
+test "the characters next to the invisible ones may be in a label or a name" with scenarios {
+  c = each("\u{ac}\u{ae}\u{2010}\u{2065}\u{fefe}\u{ff00}".char_list())
+  output = run_csv("shapes B\nplaces a\nsign A{c} shape=B place=a ms=1", "(1{c}) A{c}@x{c}=a")
+  expect output.exit_code == 0
+  expect output.stdout.ends_with("\n1{c},right,right place,0,1,a,written,x{c}\n")
+}
+
 const keys = "[]<>\{}()&\\@/=~|#_ 09dé\u{301}\t\r\","
 
 // A slip of one key may leave a good example, so this can't say which message is due.
@@ -263,6 +303,18 @@ test "a misspelling in the dictionary is reported where it is" (
   if typo.is_name and is_new_name { return }
 
   expect_refusal(token.replaced(typo.text), token.before)
+}
+
+test "an invisible character in the dictionary is reported, wherever it is" (
+  dictionary: Dictionary,
+  choice: u16,
+) with scenarios {
+  text = dictionary.text()
+  (before, after) = cut_among_words(text, choice)
+  for c in invisible_chars.chars {
+    stderr = "dict:{position_after(before, 1)}: {invisible_message(c)}\n"
+    expect run_csv("\u{feff}{before}{c}{after}", "ME") == CommandResult { exit_code: 2, stderr }
+  }
 }
 
 test "a line that's repeated in the dictionary is reported" (dictionary: Dictionary, choice: u16)

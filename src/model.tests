@@ -65,6 +65,7 @@ table Gap  | text: Str {
   plain    | "\n"
   windows  | "\r\n"
   comments | " # ¿\n# ?\n"
+  pasted   | " # \u{200b} \\\n# \u{feff}\n"
 }
 
 // `is_first` puts it before /left or /right. Few examples with a written length can be fitted, so
