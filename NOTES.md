@@ -25,6 +25,7 @@
 12. An example with `/total=N` that's printed ends at exactly N.
 13. An example that starts on the line after a comment ending in `\` is never printed, and the `\` is
     reported.
+14. No label or name in a chart or the CSV has one of the invisible characters that README.md lists.
 
 ## Other rules
 - Names are compared exactly, with their capitals and accents, however an accent was typed. They
@@ -81,4 +82,8 @@
 - A location's name can't be one of the dictionary's places, or be moved to another place.
 - An example with a mistake in its label, `/total=` or brackets gets one message. Otherwise each sign,
   pause or group joined by `&` gets one, even if it has several mistakes. That needn't be the leftmost.
-- The dictionary's mistakes are reported a stage at a time: lists of names, the default line, signs.
+- An invisible character isn't a space, not even U+200B. So a `#` beside one begins no comment, a line
+  that has one isn't blank, and a line or a comment with one after its last `\` doesn't end in `\`.
+- A label that has only invisible characters before it counts as used.
+- The dictionary's mistakes are reported a stage at a time: all of its invisible characters, lists of
+  names, the default line, signs.

@@ -185,9 +185,10 @@ This prints `<stdin>:1:14: CASA needs the left hand, which is still holding ÁRB
 error. The chart is still drawn, with the hand unchanged and CASA in a row called `not made`. An
 example that can't be read, such as one with an unknown gloss, is reported and skipped.
 
-An example is also reported and skipped if a `\` leads nowhere, because a blank line or the file's end
-comes before any more words. That goes for a `\` alone on its line too. Lines with only a comment may
-come between the lines of an example, and what follows a blank line is always a new one.
+An example is also reported, with `nothing follows`, and skipped if a `\` leads nowhere, because a blank
+line or the file's end comes before any more words. That goes for a `\` alone on its line too. Lines
+with only a comment may come between the lines of an example, and what follows a blank line is always a
+new one.
 
 A `\` in a comment continues nothing, so write `YO \ # note` and not `YO # note \`. If a comment ends
 in `\`, apart from spaces, and the very next line starts a new example, that `\` is reported with
@@ -197,6 +198,20 @@ example, or just a middle one, and a dictionary's comment may end in anything.
 
 **Commenting out just an example's last line can join it to the next, with no message.** The lines
 `YO \`, `# IR` and `CASA` give YO CASA, since that comment may be a note.
+
+Pasted text may have characters that can't be seen. Outside a comment, in either kind of file, these
+are mistakes:
+
+| Character | |
+|-|-|
+| U+00AD | The soft hyphen. |
+| U+200B to U+200F | The zero-width space, non-joiner and joiner, and the two marks of direction. |
+| U+2060 to U+2064 | The word joiner, and the invisible operators of mathematics. |
+| U+FEFF | The byte order mark, except at a file's very start. |
+
+One is reported at its own line and column, with its code. In a dictionary, that stops the run. In an
+example, the first gets the only message, unless `comment ends` or `nothing follows` applies instead.
+The example is skipped, and its label counts as used unless the character is in it.
 
 The exit code is 1 if an example was reported, 2 if the options, a file or the dictionary can't be
 used, 3 if the output couldn't be written, and 141 if its reader went away, as `head` does. With the
@@ -259,7 +274,7 @@ these are proved:
 **Where the proofs stop.** They don't cover:
 - Reading the dictionary, joining lines at a `\`, splitting an example into words, endings and phases,
   matching brackets, and reading labels and `/total=`.
-- Finding the comments that cut an example.
+- Finding invisible characters, and the comments that cut an example.
 - Which hand is dominant or leads a sign, by `/left`, `/right`, `--dominant`, `/swap` and `/nd`.
 - Whether a sign needs its second hand, and what a mirroring or base hand does.
 - That a location's name is carried from one sign or phase to the next.
@@ -273,10 +288,10 @@ these are proved:
 **Those are only tested,** by single cases and in three more ways:
 - A separate model writes dictionaries and files of examples. The whole program has to give its CSV,
   messages and exit code exactly, and a chart that reads back as the same intervals.
-- Those files are damaged by misspellings, stray marks, open brackets, a `\` that leads nowhere, and
-  repeated lines or settings in the dictionary. Each mistake has to be reported at its line and column.
-  A damaged example has to print nothing and leave the others unchanged, and a damaged dictionary has
-  to stop the run.
+- Those files are damaged by misspellings, stray marks, open brackets, a `\` that leads nowhere,
+  invisible characters, and repeated lines or settings in the dictionary. Each mistake has to be
+  reported at its line and column. A damaged example has to print nothing and leave the others
+  unchanged, and a damaged dictionary has to stop the run.
 - Files are drawn a line at a time, with comments that end in `\`. Each that cuts an example has to be
   reported, with nothing printed for the pieces, and no other example may change.
 

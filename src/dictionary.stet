@@ -54,6 +54,9 @@ pub fn parse(text: Str) -> Dictionary {
   var lines = List<List<Word>>()
   for index, line in source.lines(text) { lines.push(source.words(line, index + 1)) }
 
+  invisible = lines.flat_map(line => source.find_invisible(line))
+  if not invisible.is_empty() { fail Mistakes { problems: invisible } }
+
   var dictionary = Dictionary {}
   for stage in Stage.all {
     var problems = List<Problem>()

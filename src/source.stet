@@ -22,6 +22,11 @@ fn is_reserved(c: Char) -> Bool { is_punctuation(c) or c is '@' | '/' | '=' | '~
 
 fn is_line_break(c: Char) -> Bool { c is '\n'..='\r' | '\u{85}' | '\u{2028}' | '\u{2029}' }
 
+// Pasted text may have these. They'd make two names that look alike different.
+fn is_invisible(c: Char) -> Bool {
+  c is '\u{ad}' | '\u{200b}'..='\u{200f}' | '\u{2060}'..='\u{2064}' | '\u{feff}'
+}
+
 // Splits a file at each of Unicode's line breaks. Those just before an LF are part of its ending,
 // since the CR CR LF that some programs write doesn't mean a blank line.
 pub fn lines(text: Str) -> List<Str> {
@@ -71,6 +76,26 @@ pub fn rejoin(parts: [Word]) -> Text {
 
   text
 }
+
+// Returns a problem for each invisible character, in order.
+pub fn find_invisible(given: [Word]) -> List<Problem> {
+  var problems = List<Problem>()
+  for word in given {
+    var position = word.position
+    for c in word.text.chars {
+      if is_invisible(c) {
+        message = "there's an invisible character here, U+{Int(c).hex(4).upper_ascii()}"
+        problems.push(Problem { position, message })
+      }
+
+      position.column += 1
+    }
+  }
+
+  problems
+}
+
+pub fn Word.is_invisible(self) -> Bool { @text.chars.all(is_invisible) }
 
 pub fn Word.is_punctuation(self) -> Bool { @text.chars.any(is_punctuation) }
 

@@ -79,6 +79,11 @@ fn parse_with_new_label(words: [Word], edit labels: Set<Text>) -> Phrase {
     fail backslash.problem("this '\\' continues the example, but nothing follows")
   }
 
+  if source.find_invisible(words).first() is some(problem) {
+    reserve_label(words, edit labels)
+    fail problem
+  }
+
   use_label(words, edit labels)
   phrasing.parse(words)
 }
@@ -91,5 +96,7 @@ fn use_label(words: [Word], edit labels: Set<Text>) {
 
 // For an example that's skipped, and gets no more messages even if its label is wrong too.
 fn reserve_label(words: [Word], edit labels: Set<Text>) {
-  use_label(words, edit labels) catch _ {}
+  // To its author, a label that follows only invisible characters is still at the start.
+  start = words.find_where(word => not word.is_invisible()) else 0
+  use_label(words[start..], edit labels) catch _ {}
 }
