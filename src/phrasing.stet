@@ -21,7 +21,7 @@ pub data Phrase { label: Text, dominant: Side?, total: Total?, steps: List<Step>
 // A backslash in a comment continues nothing, though its author may think so. If one ends the line
 // just above an example, it has probably cut a longer example in two.
 pub data Example {
-  words: List<Word> = [],
+  words: List<Word>,
   cut_above: Word?,            // the backslash
   is_cut_short: Bool = false,  // whether it ends on the line of the next example's `cut_above`
 }
@@ -38,26 +38,27 @@ pub fn split_examples(text: Str) -> List<Example> {
     if line.chars.all(c => c.is_space()) { is_continued = false }
     if words.is_empty() { continue }
     if is_continued {
-      _ = examples[examples.size - 1].words.pop()
+      edit so_far = examples[examples.size - 1].words
+      _ = so_far.pop()
+      so_far.append(words)
     } else {
-      start_example(edit examples, comment_above)
+      start_example(edit examples, words, comment_above)
     }
 
-    is_continued = final_backslash(words) is not none
-    examples[examples.size - 1].words.append(words)
+    is_continued = final_backslash(examples[examples.size - 1].words) is not none
   }
 
   examples
 }
 
-fn start_example(edit examples: List<Example>, comment_above: [Word]) {
+fn start_example(edit examples: List<Example>, take words: List<Word>, comment_above: [Word]) {
   cut_above = final_backslash(comment_above)
   if cut_above is some(backslash) and not examples.is_empty() {
     edit previous = examples[examples.size - 1]
     previous.is_cut_short = previous.words.last()?.position.line == backslash.position.line
   }
 
-  examples.push(Example { cut_above })
+  examples.push(Example { words, cut_above })
 }
 
 pub fn final_backslash(words: [Word]) -> read Word? {

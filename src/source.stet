@@ -81,6 +81,7 @@ pub fn rejoin(parts: [Word]) -> Text {
 pub fn find_invisible(given: [Word]) -> List<Problem> {
   var problems = List<Problem>()
   for word in given {
+    if word.text.is_ascii() { continue }
     var position = word.position
     for c in word.text.chars {
       if is_invisible(c) {
