@@ -61,3 +61,25 @@ code=0
 "$PROGRAM" dict cramped > out 2> err || code=$?
 test "$code" = 1
 test "$(cat err)" = "cramped:1:1: can't fit this example to 50000 ms: S0 would get no time"
+
+# 50,000 comments in a row that each cut an example.
+awk 'BEGIN { for (i = 0; i < 50000; i++) print "S" i " # note \\"; print "S0" }' > cut
+code=0
+"$PROGRAM" dict cut --format csv > out 2> err || code=$?
+test "$code" = 1
+test "$(wc -l < out)" -eq 1
+test "$(grep -c 'comment ends' err)" = 50000
+
+# The long example and the dictionary again, with a zero-width space in each gloss.
+add_invisible() { sed "s/S/S$(printf '\342\200\213')/" "$1"; }
+add_invisible long > pasted
+code=0
+"$PROGRAM" dict pasted > out 2> err || code=$?
+test "$code" = 1
+test "$(cat err)" = "pasted:1:2: there's an invisible character here, U+200B"
+
+add_invisible dict > pasted
+code=0
+"$PROGRAM" pasted long > out 2> err || code=$?
+test "$code" = 2
+test "$(grep -c ':7: .*U+200B' err)" = 50000
