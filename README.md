@@ -67,6 +67,11 @@ bracket, `&` or `\` beside it counts as a space, so `#(1) YO` is a comment too.
 
 A sign can have several endings, as in `SABER@a/2h/600`. Different kinds of bracket may cross.
 
+A `]` ends the latest `[`, so two expressions can't cross. `[pregunta YO [negación IR]] [negación IX]`
+gives the right times, but counts two negations.
+
+Parentheses at the start are always a label, and never an optional sign, so `(YO) IR CASA` has two signs.
+
 Places and movements aren't renamed for a left-handed signer, so name their sides from the dominant
 hand, as ipsi and contra. Ipsi doesn't follow `/swap`. It stays on the side of the hand that was
 dominant at the example's start, which is the one in the CSV's `dominant` column, so one name is one
@@ -86,6 +91,8 @@ come in any order.
 | `sign CASA … mirror` | The other hand mirrors it. |
 | `sign LEER … base-shape=B` | The other hand has its own shape, and perhaps `base-place=` and `base-move=`. |
 | `sign DAR shape=O~5 place=pecho~interlocutor` | Phases, which `base-shape=` and `base-place=` may have too. None may be empty. |
+
+A place or movement that's listed with no `/` pair is its own mirror image.
 
 ## Phases
 A sign's place or shape may be any number of phases, joined by `~`. It's still one sign. The third

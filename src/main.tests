@@ -563,6 +563,15 @@ test "each pair of brackets is one line, inside another or beside it" with scena
   })
 }
 
+test "two expressions can't cross, and the way round counts one twice" with scenarios {
+  with_spanish_tool(() => {
+    expect face_lines("[pregunta YO [negación IR] YO]")
+      == ["0,800,pregunta,written", "200,600,negación,written"]
+    expect face_lines("[pregunta YO [negación IR]] [negación YO]")
+      == ["0,600,pregunta,written", "200,600,negación,written", "600,800,negación,written"]
+  })
+}
+
 test "expressions that start together go from the outermost to the signs' own" with scenarios {
   with_spanish_tool(() => {
     expect face_lines("(3) /left [pregunta [negación TRISTE & FELIZ/nd YO] TRISTE]\n") == [

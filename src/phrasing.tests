@@ -17,6 +17,7 @@ test "a blank line ends an example, even after a backslash" {
 
 test "an example is known by its label, or else by its line" {
   expect phrase("(Ana 12/3) YO").label == "Ana 12/3"
+  expect phrase("(YO) IR CASA").label == "YO"
   expect phrase("YO").label == "line 7"
 }
 
