@@ -1,10 +1,7 @@
 # Notes
 
 ## Open questions
-- What should `/total=` do to a length that's written, as in `/total=1000 YO/300 IR`? Stretching every
-  sign would give YO 428 ms and mark that as written, against rules 5 and 6. So for now the example
-  gets `can't fit`. It could instead keep the 300 and stretch only the others, or, if rule 5 may bend,
-  stretch YO too and mark its length as inherited.
+None.
 
 ## Rules that must always hold
 1. One hand never has two different shapes at the same moment.

@@ -77,3 +77,11 @@ exit code 0. The worst is first, and all use the sample dictionary.
 5. **An invisible character makes a different label or name.** If one of two `(1)`s has a zero-width
    space (U+200B), as pasted text may, both are printed under what looks like one label. The
    dictionary takes a second YO in the same way. Should such characters be reported?
+
+## 2027-01-07, the owner's answers
+No point above is still open.
+- A comment that cuts an example (point 2 of each review) and an invisible character (point 5 of the
+  second) are now reported. `YO \`, `# IR` and `CASA` still give YO CASA, as README.md says.
+- Points 1, 3 and 4 of the second review stay as they are, and README.md gives them as limits.
+- `/total=` goes on refusing an example if a written length would change, which is a rule in NOTES.md.
+- For every other point, the behavior described is what's wanted.
