@@ -65,6 +65,7 @@ const spanish_dictionary = """
   sign IR shape=1 place=centro move=arco
   sign DAR shape=O~5 place=pecho~ipsi ms=600
   sign CASA shape=B place=centro ms=500 mirror
+  sign VIBRAR shape=1~5~1 place=centro ms=2
   """
 
 fn run(examples: Str, format: Str = "csv") -> CommandResult {
@@ -258,4 +259,44 @@ test "stretching makes room for phases that the dictionary's length has no time 
 
 test "an example that can't be read isn't fitted" with scenarios {
   expect run("/total=1 YO GATO YO").stderr == "<stdin>:1:13: GATO isn't in the dictionary\n"
+}
+
+test "a sign that the dictionary makes too short can be stretched" with scenarios {
+  expected = """
+    example,dominant,tier,start_ms,end_ms,value,origin,named
+    1,right,gloss,0,10,VIBRAR,written,
+    1,right,length,0,10,10,dictionary,
+    1,right,right sign,0,10,VIBRAR,written,
+    1,right,right shape,0,3,1,dictionary,
+    1,right,right shape,3,6,5,dictionary,
+    1,right,right shape,6,10,1,dictionary,
+    1,right,right place,0,10,centro,dictionary,
+
+    """
+  expect run("(1) /total=10 VIBRAR\n(2) /total=2 VIBRAR\n") == CommandResult {
+    exit_code: 1,
+    stdout: expected,
+    stderr: "<stdin>:2:5: can't fit this example to 2 ms: 2 ms is too short for the 3 phases of VIBRAR\n",
+  }
+}
+
+test "a sign that's too short is reported in order among the other mistakes" with scenarios {
+  (unknown, too_short) =
+    ("GATO isn't in the dictionary", "2 ms is too short for the 3 phases of VIBRAR")
+  expect run("(1) GATO VIBRAR\n(2) YO\n") == CommandResult {
+    ..run("(2) YO"),
+    exit_code: 1,
+    stderr: "<stdin>:1:5: {unknown}\n<stdin>:1:10: {too_short}\n",
+  }
+
+  expect run("VIBRAR GATO").stderr == "<stdin>:1:1: {too_short}\n<stdin>:1:8: {unknown}\n"
+}
+
+test "a sign that's too short is its step's one message, even under an unknown expression"
+    with scenarios {
+  too_short = "<stdin>:1:6: 2 ms is too short for the 3 phases of VIBRAR\n"
+  unknown = "'mal' isn't among the dictionary's faces\n"
+  expect run("[mal VIBRAR]").stderr == too_short
+  expect run("[mal VIBRAR YO]").stderr == "{too_short}<stdin>:1:2: {unknown}"
+  expect run("/total=2 [mal VIBRAR]").stderr == "<stdin>:1:11: {unknown}"
 }

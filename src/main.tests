@@ -374,6 +374,31 @@ test "only a message about a backslash replaces one about an invisible character
   })
 }
 
+test "an example with two reasons to be skipped gets one message, and uses its label"
+    with scenarios {
+  with_spanish_tool(() => {
+    stderr = nothing_follows("1:9") + "<stdin>:3:1: the label (1) is already used\n"
+    expect run_csv("(1) YO\u{200b} \\\n\n(1) IR\n(2) YO\n")
+      == CommandResult { ..run_csv("(2) YO"), exit_code: 1, stderr }
+  })
+}
+
+test "a byte order mark between two joined files costs just the example after it" with scenarios {
+  with_spanish_tool(() => {
+    stderr = invisible("<stdin>:2:1", "FEFF") + "<stdin>:3:1: the label (2) is already used\n"
+    expect run_csv("(1) YO\n\u{feff}(2) IR\n(2) YO\n")
+      == CommandResult { ..run_csv("(1) YO"), exit_code: 1, stderr }
+  })
+}
+
+test "a skipped example with no label uses the name of its line" with scenarios {
+  with_tool(() => {
+    output = run_csv("{each("\\", "ME \\", "\u{200b}")}\n\n(line 1) ME")
+    expect output.stdout == export.header
+    expect output.stderr.ends_with("\n<stdin>:3:1: the label (line 1) is already used\n")
+  })
+}
+
 test "a comment may have invisible characters, and a file one byte order mark" with scenarios {
   with_spanish_tool(() => {
     expected = CommandResult { stdout: run_csv("YO").stdout }
