@@ -1,5 +1,5 @@
-// The structure of the notation: where each example begins, and which words make up each of its
-// steps. Nothing here looks at the dictionary.
+// The structure of an example: its label, its settings, and which words make up each of its steps.
+// Nothing here looks at the dictionary.
 import ./dictionary { parse_length }
 import ./fitting { Total }
 import ./score
@@ -17,54 +17,6 @@ pub data Step {
 
 // `dominant` and `total` are none unless the example gives them.
 pub data Phrase { label: Text, dominant: Side?, total: Total?, steps: List<Step> }
-
-// A backslash in a comment continues nothing, though its author may think so. If one ends the line
-// just above an example, it has probably cut a longer example in two.
-pub data Example {
-  words: List<Word>,
-  cut_above: Word?,            // the backslash
-  is_cut_short: Bool = false,  // whether it ends on the line of the next example's `cut_above`
-}
-
-// An example is one line, unless that ends with a backslash. The backslash is only dropped once
-// more words come, so one that leads nowhere stays as the last word.
-pub fn split_examples(text: Str) -> List<Example> {
-  var examples = List<Example>(), is_continued = false, latest_comment = List<Word>()
-  for index, line in source.lines(text) {
-    (words, comment) = source.words_and_comment(line, index + 1)
-    comment_above = replace(edit latest_comment, comment)
-
-    // Otherwise a stray backslash would join two examples that are far apart.
-    if line.chars.all(c => c.is_space()) { is_continued = false }
-    if words.is_empty() { continue }
-    if is_continued {
-      edit so_far = examples[examples.size - 1].words
-      _ = so_far.pop()
-      so_far.append(words)
-    } else {
-      start_example(edit examples, words, comment_above)
-    }
-
-    is_continued = final_backslash(examples[examples.size - 1].words) is not none
-  }
-
-  examples
-}
-
-fn start_example(edit examples: List<Example>, take words: List<Word>, comment_above: [Word]) {
-  cut_above = final_backslash(comment_above)
-  if cut_above is some(backslash) and not examples.is_empty() {
-    edit previous = examples[examples.size - 1]
-    previous.is_cut_short = previous.words.last()?.position.line == backslash.position.line
-  }
-
-  examples.push(Example { words, cut_above })
-}
-
-pub fn final_backslash(words: [Word]) -> read Word? {
-  last = try words.last()
-  if last.text == "\\" { last } else { none }
-}
 
 pub fn parse(words: [Word]) -> Phrase fails Problem {
   require not words.is_empty()

@@ -5,16 +5,6 @@ fn mistake(text: Str) -> Text {
   ""
 }
 
-test "an example is a line, or several that end with a backslash" {
-  examples = split_examples("A B\r\n\n# note\nC\\ # more\n  # note\n D\n E\n\\")
-  expect examples.map(example => example.words.map(word => word.text).join(" "))
-    == ["A B", "C D", "E", "\\"]
-}
-
-test "a blank line ends an example, even after a backslash" {
-  expect split_examples("A \\\n \nB").size == 2
-}
-
 test "an example is known by its label, or else by its line" {
   expect phrase("(Ana 12/3) YO").label == "Ana 12/3"
   expect phrase("(YO) IR CASA").label == "YO"

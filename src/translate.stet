@@ -1,5 +1,6 @@
 // Takes a file of examples through every stage, from its words to the rows that are printed.
 import ./dictionary { Dictionary }
+import ./examples
 import ./fitting
 import ./layout { lay_out }
 import ./notation
@@ -35,17 +36,14 @@ pub fn each_example<E>(
   }
 
   var problems = List<Problem>(), labels = Set<Text>()
-  for example in phrasing.split_examples(text) {
-    words = example.words
-    if example.cut_above is some(backslash) {
-      problems.push(
-        backslash.problem("this comment ends in '\\', but the next line starts a new example")
-      )
-    }
-
-    if example.cut_above is not none or example.is_cut_short {
-      reserve_label(words, edit labels)
-      continue
+  for example in examples.split(text) {
+    words = match example {
+      :readable(readable) => readable
+      :skipped(skip) => {
+        if skip.reason.problem() is some(problem) { problems.push(problem) }
+        if skip.label is some(label) { labels.add(label) }
+        continue
+      }
     }
 
     phrase = parse_with_new_label(words, edit labels) catch problem {
@@ -74,29 +72,8 @@ pub fn each_example<E>(
 // Only its label tells one example's intervals from another's. An example keeps its label even if
 // it has a mistake, or a later one would be printed in its place.
 fn parse_with_new_label(words: [Word], edit labels: Set<Text>) -> Phrase {
-  if phrasing.final_backslash(words) is some(backslash) {
-    reserve_label(words, edit labels)
-    fail backslash.problem("this '\\' continues the example, but nothing follows")
-  }
-
-  if source.find_invisible(words).first() is some(problem) {
-    reserve_label(words, edit labels)
-    fail problem
-  }
-
-  use_label(words, edit labels)
-  phrasing.parse(words)
-}
-
-fn use_label(words: [Word], edit labels: Set<Text>) {
   (label, _) = phrasing.split_label(words)
-  if labels.has(label) { fail words[0].problem("the label ({label}) is already used") }
-  labels.add(label)
-}
-
-// For an example that's skipped, and gets no more messages even if its label is wrong too.
-fn reserve_label(words: [Word], edit labels: Set<Text>) {
-  // To its author, a label that follows only invisible characters is still at the start.
-  start = words.find_where(word => not word.is_invisible()) else 0
-  use_label(words[start..], edit labels) catch _ {}
+  is_new = labels.add(label)
+  if not is_new { fail words[0].problem("the label ({label}) is already used") }
+  phrasing.parse(words)
 }
