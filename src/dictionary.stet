@@ -1,5 +1,6 @@
 // The group's dictionary: the names that it uses, and how each sign is made.
 import unicode
+import ./lengths { Length, parse_length }
 import ./phases { Phases }
 import ./source { Mistakes, Problem, Word }
 
@@ -13,9 +14,6 @@ pub table Kind | keyword: Str {
 
 // What an example has in place of a gloss, for a pause.
 pub const pause = "_"
-
-// In milliseconds.
-pub type Length = Int where it > 0
 
 // What the leading hand does in a sign.
 pub data Form { shape: Phases<Text>, place: Phases<Text>, move: Text? }
@@ -165,14 +163,6 @@ fn Dictionary.other_hand(self, options: Map<Text, Word>) -> OtherHand {
     place: @phases(:place, options.get("base-place=")),
     move: @option(:move, options.get("base-move=")),
   })
-}
-
-pub fn parse_length(word: Word) -> Length {
-  number = word.text.parse_digits(10)
-  if number is some(ms) and ms > 0 { return ms }
-  fail word.problem(
-    "'{word.text}' isn't a length: expected a whole number of ms, from 1 to {Int.max_value()}"
-  )
 }
 
 pub fn Dictionary.has(self, kind: Kind, name: Str) -> Bool { @names.has((kind, copy name)) }

@@ -1,10 +1,7 @@
 // Stretches or shrinks an example's beats in proportion, to the length that its /total= gives.
-import ./dictionary { Length }
+import ./lengths { Total }
 import ./score { Beat, check_length }
-import ./source { Position, Problem }
-
-// How long an example has to last, and where that was written.
-pub data Total { length: Length, position: Position }
+import ./source { Problem }
 
 pub spec fn duration(beats: [Beat]) -> Int { beats.sum(beat => beat.length) }
 
@@ -74,15 +71,15 @@ pub fn fit(beats: [Beat], total: Total) -> List<Beat> fails Problem {
 fn check_new_length(beat: Beat, length: Int, total: Total) {
   claim succeeds == can_last(beat, length)
 
-  if length <= 0 { fail total.problem("{name(beat)} would get no time") }
+  if length <= 0 { fail cannot_fit(total, "{name(beat)} would get no time") }
 
   // It would be marked as written, though nobody wrote it.
   if beat.length_origin == :written and length != beat.length {
-    fail total.problem("{name(beat)} would last {length} ms, but is written as {beat.length}")
+    fail cannot_fit(total, "{name(beat)} would last {length} ms, but is written as {beat.length}")
   }
 
   for sign in beat.signs {
-    check_length(sign, length) catch too_short { fail total.problem(too_short.message) }
+    check_length(sign, length) catch too_short { fail cannot_fit(total, too_short.message) }
   }
 }
 
@@ -90,6 +87,7 @@ fn name(beat: Beat) -> Text {
   if beat.signs.is_empty() { "a pause" } else { beat.signs.map(sign => sign.gloss).join(" & ") }
 }
 
-fn Total.problem(self, reason: Str) -> Problem {
-  Problem { position: @position, message: "can't fit this example to {@length} ms: {reason}" }
+fn cannot_fit(total: Total, reason: Str) -> Problem {
+  message = "can't fit this example to {total.length} ms: {reason}"
+  Problem { position: total.position, message }
 }

@@ -1,10 +1,11 @@
 import server/scenarios { CommandResult, run_command }
 import ./dictionary
 import ./helpers
+import ./lengths { Length }
 import ./main
 import ./notation
 import ./phrasing
-import ./source
+import ./source { Position }
 
 // The new lengths, or else why there are none.
 fn lengths(text: Str, length: Length) -> Text {

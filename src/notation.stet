@@ -1,8 +1,8 @@
 // Gives each word of an example its meaning, and fills in from the dictionary what was left out.
 import ./dictionary
-import ./dictionary { Dictionary, Length }
+import ./dictionary { Dictionary }
 import ./fitting
-import ./fitting { Total }
+import ./lengths { Length, Total, parse_length }
 import ./locations { Locations }
 import ./phrasing { Step }
 import ./score { Beat, Cue, Detail, Origin, check_length, from_dictionary, written }
@@ -181,7 +181,7 @@ fn pause_length(word: Word, lexicon: Dictionary) -> (Length, Origin) {
     }
   }
 
-  if word.cut('/').1 is some(given) { return (dictionary.parse_length(given), :written) }
+  if word.cut('/').1 is some(given) { return (parse_length(given), :written) }
 
   length = lexicon.defaults.length
     else fail word.problem("this pause needs a length, as in _/300, since there's no default")

@@ -1,7 +1,6 @@
 // The structure of an example: its label, its settings, and which words make up each of its steps.
 // Nothing here looks at the dictionary.
-import ./dictionary { parse_length }
-import ./fitting { Total }
+import ./lengths { Total, parse_length }
 import ./score
 import ./score { Hands, Role, Side }
 import ./source { Position, Problem, Word }

@@ -1,6 +1,6 @@
 // An example as a list of beats, with every detail filled in. The notation is read into these
 // types, and the tiers are made from them.
-import ./dictionary { Length }
+import ./lengths { Length }
 import ./phases { Phases }
 import ./source { Position, Problem }
 

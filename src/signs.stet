@@ -1,6 +1,6 @@
 // One written sign, such as BIRD@a~b/shape=5/600, and what it asks of the hands.
-import ./dictionary
-import ./dictionary { Dictionary, Entry, Kind, Length, OtherHand }
+import ./dictionary { Dictionary, Entry, Kind, OtherHand }
+import ./lengths { Length, parse_length }
 import ./locations { Locations }
 import ./phases { Phases }
 import ./score { Detail, Hands, Origin, Posture, Role, Sign, from_dictionary, written }
@@ -68,7 +68,7 @@ pub fn parse(
     shape,
     place,
     move: lexicon.option(:move, options.get("move=")),
-    length: lengths.first().map(length => dictionary.parse_length(length)),
+    length: lengths.first().map(length => parse_length(length)),
     lead: if options.has("nd") { usual_lead.other() } else { usual_lead },
     other_hand: if options.has("1h") {
       :unused
