@@ -29,7 +29,7 @@ pub fn draw(sheet: Sheet, width: Int) -> Text {
   margin = (sheet.rows.map(row => row.name.size).max() else 0) + 2
   var text = "({sheet.label}) {sheet.dominant} hand dominant\n", first = 0
   while first < times.size - 1 {
-    block = fit_block(sheet.rows, times[first..], margin, width)
+    block = next_block(sheet.rows, times[first..], margin, width)
     text.add("{ruler(block)}\n")
     for row in sheet.rows { text.add("{row_line(row, block)}\n") }
     text.add("\n")
@@ -57,7 +57,7 @@ fn ruler_times(sheet: Sheet) -> List<Int> {
 }
 
 // Takes as many stretches as fit from the start of `times`, and at least one.
-fn fit_block(all_rows: [Row], times: [Int], margin: Int, width: Int) -> Block {
+fn next_block(all_rows: [Row], times: [Int], margin: Int, width: Int) -> Block {
   var edges: List<Int> = [margin], closing_edge = margin
   for next in 1..times.size {
     (start, end) = (times[next - 1], times[next])

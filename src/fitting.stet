@@ -1,6 +1,6 @@
 // Stretches or shrinks an example's beats in proportion, to the length that its /total= gives.
 import ./lengths { Total }
-import ./score { Beat, check_length }
+import ./score { Beat, check_time_for_phases }
 import ./source { Problem }
 
 pub spec fn duration(beats: [Beat]) -> Int { beats.sum(beat => beat.length) }
@@ -20,7 +20,7 @@ spec fn new_length(beats: [Beat], index: Int, total: Int) -> Int {
 
 spec fn can_last(beat: Beat, length: Int) -> Bool {
   length > 0
-    and beat.signs.all(sign => sign.fits(length))
+    and beat.signs.all(sign => sign.has_time_for_phases(length))
     and (beat.length_origin != :written or length == beat.length)
 }
 
@@ -79,7 +79,9 @@ fn check_new_length(beat: Beat, length: Int, total: Total) {
   }
 
   for sign in beat.signs {
-    check_length(sign, length) catch too_short { fail cannot_fit(total, too_short.message) }
+    check_time_for_phases(sign, length) catch too_short {
+      fail cannot_fit(total, too_short.message)
+    }
   }
 }
 

@@ -205,10 +205,10 @@ spec fn shows_sign(sheet: Sheet, moment: Int, sign: Sign, start: Int, end: Int) 
   }
 }
 
-// `lay_out` shows each sign that has no message. If the sign fits its length, that means that all
-// of its phases appear.
+// `lay_out` shows each sign that has no message. If the sign has time for its phases, that means
+// that all of them appear.
 pub proof fn all_phases_appear(sheet: Sheet, sign: Sign, side: Side, start: Int, end: Int) {
-  require start < end, sign.fits(end - start)
+  require start < end, sign.has_time_for_phases(end - start)
   require every moment in start..end { shows_sign(sheet, moment, sign, start, end) }
   claim if sign.postures.of(role_of(side, sheet.dominant)) is some(posture) {
     shows_in_turn(sheet.rows, "{side} shape", posture.shape, start, end)

@@ -5,7 +5,7 @@ import ./fitting
 import ./lengths { Length, Total, parse_length }
 import ./locations { Locations }
 import ./phrasing { Step }
-import ./score { Beat, Cue, Detail, Origin, check_length, from_dictionary, written }
+import ./score { Beat, Cue, Detail, Origin, check_time_for_phases, from_dictionary, written }
 import ./signs
 import ./signs { Request }
 import ./source { Mistakes, Problem, Word }
@@ -94,9 +94,9 @@ fn beat(step: Step, lexicon: Dictionary, edit locations: Locations, will_be_fitt
   // The phases of a fitted sign divide its new length, so that's the only one to check.
   if not will_be_fitted {
     for i, sign in wanted {
-      invariant wanted[..i].all(checked => checked.fits(length))
+      invariant wanted[..i].all(checked => checked.has_time_for_phases(length))
 
-      check_length(sign, length)
+      check_time_for_phases(sign, length)
     }
   }
 

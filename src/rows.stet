@@ -83,7 +83,7 @@ spec fn is_in_order(cells: [Cell]) -> Bool {
 }
 
 pub fn of(beats: [Beat], timeline: Timeline, dominant: Side) -> List<Row> {
-  proved require timeline.fits(beats)
+  proved require timeline.covers(beats)
 
   // No two rows have one name, and no row has two cells at one moment, so `shown` misses nothing.
   claim every later in 0..result.size {
@@ -159,7 +159,7 @@ proof fn are_found_by_name(rows: [Row]) {
 // Changing the dominant hand exchanges the cells of the right hand's four rows with the left's. All
 // the other cells stay as they are, and so does every time.
 pub proof fn dominance_only_swaps_hands(beats: [Beat], timeline: Timeline) {
-  require timeline.fits(beats)
+  require timeline.covers(beats)
 
   spec right_handed = of(beats, timeline, :right)
   spec left_handed = of(beats, timeline, :left)

@@ -68,7 +68,7 @@ pub data Sign { gloss: Text, position: Position, postures: Hands<Posture?> }
 pub fn Sign.needs(self, hand: Role) -> Bool { @postures.of(hand) is not none }
 
 // There's a millisecond for each phase that the sign gives either hand.
-pub spec fn Sign.fits(self, length: Int) -> Bool {
+pub spec fn Sign.has_time_for_phases(self, length: Int) -> Bool {
   every hand: Role {
     if @postures.of(hand) is some(posture) {
       posture.shape.size <= length and posture.place.size <= length
@@ -77,8 +77,8 @@ pub spec fn Sign.fits(self, length: Int) -> Bool {
 }
 
 // Each phase needs a millisecond of its own.
-pub fn check_length(sign: Sign, length: Length) {
-  claim succeeds == sign.fits(length)
+pub fn check_time_for_phases(sign: Sign, length: Length) {
+  claim succeeds == sign.has_time_for_phases(length)
 
   count = max(most_phases(sign.postures.dominant), most_phases(sign.postures.non_dominant))
   if count > length {
@@ -108,4 +108,6 @@ pub data Beat {
 
 pub fn Beat.is_held(self, hand: Role) -> Bool { @holds.of(hand) is not none }
 
-pub spec fn Beat.is_long_enough(self) -> Bool { @signs.all(sign => sign.fits(@length)) }
+pub spec fn Beat.is_long_enough(self) -> Bool {
+  @signs.all(sign => sign.has_time_for_phases(@length))
+}

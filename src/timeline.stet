@@ -20,7 +20,7 @@ pub data Timeline {
 }
 
 // The timeline has a time and an outcome for each of these beats.
-pub spec fn Timeline.fits(self, beats: [Beat]) -> Bool {
+pub spec fn Timeline.covers(self, beats: [Beat]) -> Bool {
   @times.size == beats.size + 1 and is_rising(@times) and are_outcomes(beats, @outcomes)
 }
 
@@ -28,7 +28,7 @@ pub spec fn Timeline.fits(self, beats: [Beat]) -> Bool {
 pub data TooLong {}
 
 pub fn expand(beats: [Beat]) -> Timeline {
-  claim if succeeds { is_timed(beats, result.times) and result.fits(beats) }
+  claim if succeeds { is_timed(beats, result.times) and result.covers(beats) }
   claim if succeeds { result.times.last() == beats.sum(beat => beat.length) }
   claim fails == (beats.sum(beat => beat.length) > Int.max_value())
 
