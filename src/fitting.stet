@@ -1,7 +1,88 @@
-// Stretches or shrinks an example's beats in proportion, to the length that its /total= gives.
-import ./lengths { Total }
-import ./score { Beat, check_time_for_phases }
-import ./source { Problem }
+// Gives an example's beats their final lengths, which are the ones that were read unless it has a
+// /total=. Phases divide the final length, so this is also where they're checked for time.
+import ./lengths { Length, Total }
+import ./score { Beat, Posture, Reading, Sign }
+import ./source { Mistakes, Problem }
+
+// For an example with no total. A sign that's too short is a mistake in its step, like any other.
+pub fn keep_lengths(take readings: List<Reading>) -> List<Beat> fails Mistakes {
+  claim if succeeds { are_beats_of(old readings, result) }
+  claim if succeeds { result.all(beat => beat.is_long_enough()) }
+
+  for index, edit reading in readings {
+    invariant every checked in readings[..index] {
+      if checked is :understood(beat) { beat.is_long_enough() }
+    }
+
+    // A step gets one message, and a sign that's too short comes before a wrong expression.
+    shortage = match reading {
+      :understood(beat) => first_too_short(beat.signs, beat.length)
+      :wrong_face(step) => first_too_short(step.signs, step.length)
+      :mistaken(_) => none
+    }
+
+    if shortage is some(problem) { reading = :mistaken(problem) }
+  }
+
+  all_beats(readings)
+}
+
+// For an example with a total. Fitting needs every length, so any other mistake comes first.
+pub fn fit_to_total(take readings: List<Reading>, total: Total) -> List<Beat> fails Mistakes {
+  claim if succeeds {
+    result.size == (old readings).size and (old readings).all(reading => reading is :understood(_))
+  }
+
+  claim if succeeds { result.all(beat => beat.is_long_enough()) }
+  claim if succeeds { duration(result) == total.length }
+
+  beats = all_beats(readings)
+  fit(beats, total) catch problem { fail Mistakes { problems: [problem] } }
+}
+
+spec fn are_beats_of(readings: [Reading], beats: [Beat]) -> Bool {
+  beats.size == readings.size
+    and every i, reading in readings { reading is :understood(beat) and beat == beats[i] }
+}
+
+// Fails unless every step was understood. A mistake in a span's name is reported once, however many
+// steps the span covers.
+fn all_beats(take readings: List<Reading>) -> List<Beat> fails Mistakes {
+  claim if succeeds { are_beats_of(old readings, result) }
+
+  var beats = List<Beat>(), problems = Set<Problem>()
+  beats.reserve(readings.size)
+  for reading in take readings {
+    match take reading {
+      :understood(beat) => beats.push(beat)
+      :wrong_face(step) => problems.add(step.problem)
+      :mistaken(problem) => problems.add(problem)
+    }
+  }
+
+  if not problems.is_empty() { fail Mistakes { problems: problems.keys() } }
+  beats
+}
+
+// Each phase needs a millisecond of its own.
+fn first_too_short(signs: [Sign], length: Length) -> Problem? {
+  claim (result is none) == signs.all(sign => sign.has_time_for_phases(length))
+
+  for sign in signs {
+    count = max(most_phases(sign.postures.dominant), most_phases(sign.postures.non_dominant))
+    if count > length {
+      message = "{length} ms is too short for the {count} phases of {sign.gloss}"
+      return Problem { position: sign.position, message }
+    }
+  }
+
+  none
+}
+
+fn most_phases(hand: read Posture?) -> Int {
+  posture = hand else return 0
+  max(posture.shape.size, posture.place.size)
+}
 
 pub spec fn duration(beats: [Beat]) -> Int { beats.sum(beat => beat.length) }
 
@@ -24,7 +105,8 @@ spec fn can_last(beat: Beat, length: Int) -> Bool {
     and (beat.length_origin != :written or length == beat.length)
 }
 
-pub fn fit(beats: [Beat], total: Total) -> List<Beat> fails Problem {
+// Stretches or shrinks the beats in proportion.
+fn fit(beats: [Beat], total: Total) -> List<Beat> fails Problem {
   require not beats.is_empty()
 
   // Each beat starts in proportion, and the last ends at the total.
@@ -78,10 +160,8 @@ fn check_new_length(beat: Beat, length: Int, total: Total) {
     fail cannot_fit(total, "{name(beat)} would last {length} ms, but is written as {beat.length}")
   }
 
-  for sign in beat.signs {
-    check_time_for_phases(sign, length) catch too_short {
-      fail cannot_fit(total, too_short.message)
-    }
+  if first_too_short(beat.signs, length) is some(problem) {
+    fail cannot_fit(total, problem.message)
   }
 }
 

@@ -11,7 +11,7 @@ import ./source { Position }
 fn lengths(text: Str, length: Length) -> Text {
   lexicon =
     dictionary.parse("{helpers.dictionary_text}\nsign AGES shape=1 place=a ms={Int.max_value()}")
-  beats = notation.resolve(phrasing.parse(source.words(text, 1)).steps, lexicon)
+  beats = all_beats(notation.resolve(phrasing.parse(source.words(text, 1)).steps, lexicon))
   total = Total { length, position: Position { line: 9, column: 9 } }
   fitted = fit(beats, total) catch problem {
     expect problem.position == total.position

@@ -1,32 +1,30 @@
 // Gives each word of an example its meaning, and fills in from the dictionary what was left out.
 import ./dictionary
 import ./dictionary { Dictionary }
-import ./fitting
-import ./lengths { Length, Total, parse_length }
+import ./lengths { Length, parse_length }
 import ./locations { Locations }
 import ./phrasing { Step }
-import ./score { Beat, Cue, Detail, Origin, check_time_for_phases, from_dictionary, written }
+import ./score { Beat, Cue, Detail, Origin, Reading, WrongFace, from_dictionary, written }
 import ./signs
 import ./signs { Request }
 import ./source { Mistakes, Problem, Word }
 
-// Reports at most one mistake in each step. One in a span's name is reported once, however many
-// steps the span covers.
-pub fn resolve(steps: [Step], lexicon: Dictionary, total: Total? = none) -> List<Beat>
-    fails Mistakes {
-  // No step is left out, and nothing is put in the place of one that has a mistake.
-  claim if succeeds { result.size == steps.size and beat never failed }
-  claim if succeeds { result.all(each_beat => each_beat.is_long_enough()) }
-  claim if succeeds and total is some(given) { fitting.duration(result) == given.length }
+// Reads every step, each as far as its first mistake.
+pub fn resolve(steps: [Step], lexicon: Dictionary) -> List<Reading> {
+  // No step is left out, and no beat is put in the place of one that has a mistake.
+  claim result.size == steps.size
+  claim if result.all(reading => reading is :understood(_)) { beat never failed }
 
-  var beats = List<Beat>(), problems = Set<Problem>(), locations = Locations.new()
-  for index, step in steps {
-    invariant if problems.is_empty() { beats.size == index and beat never failed }
+  var readings = List<Reading>(), locations = Locations.new()
+  readings.reserve(steps.size)
+  for step in steps {
+    invariant if readings.all(reading => reading is :understood(_)) { beat never failed }
 
-    beats.push(
-      beat(step, lexicon, edit locations, will_be_fitted: total is not none)
-    ) catch problem {
-      problems.add(problem)
+    readings.push(:understood(beat(step, lexicon, edit locations))) catch failure {
+      readings.push(match failure {
+        Problem(problem) => :mistaken(problem)
+        WrongFace(wrong) => :wrong_face(wrong)
+      })
 
       // A sign after the mistake may name a location. Later steps that use the name aren't wrong.
       for word in step.signs {
@@ -35,12 +33,10 @@ pub fn resolve(steps: [Step], lexicon: Dictionary, total: Total? = none) -> List
     }
   }
 
-  if not problems.is_empty() { fail Mistakes { problems: problems.keys() } }
-  given = total else return beats
-  fitting.fit(beats, given) catch problem { fail Mistakes { problems: [problem] } }
+  readings
 }
 
-fn beat(step: Step, lexicon: Dictionary, edit locations: Locations, will_be_fitted: Bool) -> Beat {
+fn beat(step: Step, lexicon: Dictionary, edit locations: Locations) -> Beat {
   // The holds and the signs keep their positions, which is where they may be reported.
   claim if succeeds { result.holds == step.holds }
   claim if succeeds and not step.signs.any(is_pause) {
@@ -69,8 +65,6 @@ fn beat(step: Step, lexicon: Dictionary, edit locations: Locations, will_be_fitt
       or any pause_length(_, _) returned chosen { chosen == (result.length, result.length_origin) }
   }
 
-  claim if succeeds and not will_be_fitted { result.is_long_enough() }
-
   // The gaze is written before the signs, and may give a name that they use.
   gaze = step.gaze.map(word => Cue {
     detail: locations.resolve(word, lexicon),
@@ -90,24 +84,11 @@ fn beat(step: Step, lexicon: Dictionary, edit locations: Locations, will_be_fitt
   }
 
   wanted = requests.map(request => request.sign(lexicon))
-
-  // The phases of a fitted sign divide its new length, so that's the only one to check.
-  if not will_be_fitted {
-    for i, sign in wanted {
-      invariant wanted[..i].all(checked => checked.has_time_for_phases(length))
-
-      check_time_for_phases(sign, length)
-    }
+  cues = faces(step, requests, lexicon) catch problem {
+    fail WrongFace { problem, signs: wanted, length }
   }
 
-  Beat {
-    length,
-    length_origin,
-    signs: wanted,
-    holds: step.holds,
-    faces: faces(step, requests, lexicon),
-    gaze,
-  }
+  Beat { length, length_origin, signs: wanted, holds: step.holds, faces: cues, gaze }
 }
 
 fn parse_signs(step: Step, lexicon: Dictionary, edit locations: Locations) -> List<Request> {

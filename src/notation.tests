@@ -1,9 +1,11 @@
+import ./fitting
 import ./helpers
 import ./phrasing
 import ./source
 
-fn beats(text: Str) -> List<Beat> {
-  resolve(phrasing.parse(source.words(text, 1)).steps, helpers.lexicon())
+fn beats(text: Str, entries: Str = helpers.dictionary_text) -> List<Beat> {
+  steps = phrasing.parse(source.words(text, 1)).steps
+  fitting.keep_lengths(resolve(steps, dictionary.parse(entries)))
 }
 
 fn mistakes(text: Str) -> Text {
@@ -27,9 +29,7 @@ test "joined signs share a length" {
 
 test "a pause needs a length from somewhere" {
   expect mistakes("_/nd").starts_with("1:3 'nd' isn't a length")
-  expect resolve(phrasing.parse(source.words("_", 1)).steps, dictionary.parse("")) fails Mistakes {
-    ..,
-  }
+  expect beats("_", entries: "") fails Mistakes { .. }
 }
 
 test "every unknown gloss is reported" {
@@ -43,8 +43,7 @@ test "a span's unknown name is reported once" {
 }
 
 test "with no defaults, the face and the gaze are left blank" {
-  lexicon = dictionary.parse("shapes B\nplaces a\nsign X shape=B place=a ms=1")
-  only = resolve(phrasing.parse(source.words("X", 1)).steps, lexicon)[0]
+  only = beats("X", entries: "shapes B\nplaces a\nsign X shape=B place=a ms=1")[0]
   expect only.faces.is_empty() and only.gaze is none
 }
 

@@ -76,22 +76,6 @@ pub spec fn Sign.has_time_for_phases(self, length: Int) -> Bool {
   }
 }
 
-// Each phase needs a millisecond of its own.
-pub fn check_time_for_phases(sign: Sign, length: Length) {
-  claim succeeds == sign.has_time_for_phases(length)
-
-  count = max(most_phases(sign.postures.dominant), most_phases(sign.postures.non_dominant))
-  if count > length {
-    message = "{length} ms is too short for the {count} phases of {sign.gloss}"
-    fail Problem { position: sign.position, message }
-  }
-}
-
-fn most_phases(hand: read Posture?) -> Int {
-  posture = hand else return 0
-  max(posture.shape.size, posture.place.size)
-}
-
 // An expression, or a target of the gaze. `position` is that of the span or the sign that called
 // for it, so two spans in a row stay two intervals. A default has none.
 pub data Cue { detail: Detail, position: Position? }
@@ -111,3 +95,9 @@ pub fn Beat.is_held(self, hand: Role) -> Bool { @holds.of(hand) is not none }
 pub spec fn Beat.is_long_enough(self) -> Bool {
   @signs.all(sign => sign.has_time_for_phases(@length))
 }
+
+// What came of reading one step. Its length isn't final yet, and may be too short for its phases.
+pub type Reading = understood(Beat) | wrong_face(WrongFace) | mistaken(Problem)
+
+// A step's signs and length could be read, but not one of the expressions around it.
+pub data WrongFace { problem: Problem, signs: List<Sign>, length: Length }

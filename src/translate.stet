@@ -51,7 +51,11 @@ pub fn each_example<E>(
       continue
     }
 
-    beats = notation.resolve(phrase.steps, lexicon, phrase.total) catch Mistakes(found) {
+    readings = notation.resolve(phrase.steps, lexicon)
+    beats = match phrase.total {
+      some(total) => fitting.fit_to_total(readings, total)
+      none => fitting.keep_lengths(readings)
+    } catch Mistakes(found) {
       problems.extend(found.problems)
       continue
     }
