@@ -16,7 +16,6 @@ fn sample() -> Sheet {
       Row { name: "span", cells: [cell(100, 20001, "question")] },
       Row { name: "none", cells: [] },
     ],
-    expressions: [],
   }
 }
 

@@ -9,12 +9,12 @@ pub const header = "example,dominant,tier,start_ms,end_ms,value,origin,named\n"
 pub fn lines(sheet: Sheet) -> Text {
   var writer = csv.Writer.for_programs(',', line_ending: :lf)
   for row in sheet.rows {
-    if row.name == "face" {
-      // Expressions are counted from these lines, so they aren't cut into the row's cells.
-      for span in sheet.expressions { write_line(edit writer, sheet, row, span, span.value.detail) }
-    } else {
-      for cell in row.cells {
+    match row.listing {
+      :by_cell => for cell in row.cells {
         for detail in cell.value { write_line(edit writer, sheet, row, cell, detail) }
+      }
+      :whole(spans) => for span in spans {
+        write_line(edit writer, sheet, row, span, span.value.detail)
       }
     }
   }

@@ -3,7 +3,7 @@ import ./hands { is_unchanged }
 import ./phases
 import ./messages { hand_problems, has_problem_at, is_plain }
 import ./rows
-import ./rows { Row, Sheet, is_just, shown, shows_hand, shows_posture, shows_rest }
+import ./rows { Row, Sheet, is_just, listed_faces, shown, shows_hand, shows_posture, shows_rest }
 import ./score { Beat, Cue, Detail, Role, Side, Sign }
 import ./source { Problem }
 import ./tier
@@ -81,22 +81,20 @@ pub fn lay_out(label: Str, beats: [Beat], dominant: Side) -> Translation {
     }
   }
 
-  // At every moment, the face's row and the list of expressions have the same ones, with the same
-  // marks.
+  // At every moment, the face's cells and its list have the same expressions, with the same marks.
   claim if succeeds {
     every detail: Detail {
       every moment: Int {
-        shown(result.sheet.rows, "face", moment).has(detail) == result.sheet.expressions.any(
-          span => span.value.detail == detail and span.start <= moment < span.end
-        )
+        shown(result.sheet.rows, "face", moment).has(detail) == listed_faces(result.sheet.rows)
+          .any(span => span.value.detail == detail and span.start <= moment < span.end)
       }
     }
   }
 
   // The expressions are in order of their start, and none is counted twice or cut short.
   claim if succeeds {
-    are_whole(result.sheet.expressions)
-      and lists_runs_once(beats, result.sheet.times, result.sheet.expressions)
+    are_whole(listed_faces(result.sheet.rows))
+      and lists_runs_once(beats, result.sheet.times, listed_faces(result.sheet.rows))
   }
 
   expanded = timeline.expand(beats)
@@ -143,10 +141,9 @@ pub fn lay_out(label: Str, beats: [Beat], dominant: Side) -> Translation {
     interval_is_shown(named_rows, side, expanded.hands.of(role_of(side, dominant)), moment)
   }
 
-  expressions = tier.separate(expanded.face)
-  proof runs_are_listed_once(beats, expanded.times, expressions)
+  proof runs_are_listed_once(beats, expanded.times, listed_faces(named_rows))
   Translation {
-    sheet: Sheet { label, dominant, times: expanded.times, rows: named_rows, expressions },
+    sheet: Sheet { label, dominant, times: expanded.times, rows: named_rows },
     problems: hand_problems(beats, expanded.outcomes, dominant),
   }
 }

@@ -2,23 +2,21 @@
 import ./phases
 import ./phases { Phases }
 import ./score { Aspect, Beat, Cue, Detail, Posture, Side, written }
-import ./tier { Interval, Tier, is_rising }
+import ./tier
+import ./tier { Interval, Tier, are_whole, has_at, is_rising }
 import ./timeline { Activity, Timeline }
 
 pub type Cell = Interval<List<Detail>>
 
-// The cells are in order, and each starts and ends where a beat or a phase does.
-pub data Row { name: Text, cells: List<Cell> }
+// The cells are in order, and each starts and ends where a beat or a phase does. The chart draws
+// them, and the CSV goes by `listing`.
+pub data Row { name: Text, cells: List<Cell>, listing: Listing = :by_cell }
 
-// The face's row has a new cell whenever any expression starts or ends. `expressions` has each one
-// whole, so those may overlap.
-pub data Sheet {
-  label: Text,
-  dominant: Side,
-  times: List<Int>,
-  rows: List<Row>,
-  expressions: List<Interval<Cue>>,
-}
+// The face has a new cell whenever any expression starts or ends. Expressions are counted from the
+// CSV's lines, so that row lists each one whole instead, and they may overlap.
+pub type Listing = by_cell | whole(List<Interval<Cue>>)
+
+pub data Sheet { label: Text, dominant: Side, times: List<Int>, rows: List<Row> }
 
 // What the row has at this moment.
 spec fn Row.at(self, moment: Int) -> [Detail] { details_at(@cells, moment) }
@@ -33,6 +31,17 @@ pub spec fn shown(rows: [Row], name: Str, moment: Int) -> [Detail] {
 
   row = rows.first_where(each_row => each_row.name == name) else return []
   row.at(moment)
+}
+
+// What the face's row lists whole.
+pub spec fn listed_faces(rows: [Row]) -> [Interval<Cue>] {
+  opaque
+
+  if rows.first_where(row => row.name == "face")?.listing is some(:whole(spans)) {
+    spans
+  } else {
+    []
+  }
 }
 
 // That side's four rows have this posture and nothing else, in the phases that it has at this
@@ -109,6 +118,13 @@ pub fn of(beats: [Beat], timeline: Timeline, dominant: Side) -> List<Row> {
       and is_just(shown(result, "gaze", moment), timeline.gaze.at(moment)?.detail)
   }
 
+  // The face's row lists each of its tier's expressions whole.
+  claim are_whole(listed_faces(result)) and every cue: Cue {
+    every moment: Int {
+      has_at(listed_faces(result), cue, moment) == (timeline.face.at(moment) else []).has(cue)
+    }
+  }
+
   // The other rows give each beat's signs, its length, and the signs that weren't made.
   claim every i, beat in beats {
     every moment in timeline.times[i]..timeline.times[i + 1] {
@@ -128,7 +144,7 @@ pub fn of(beats: [Beat], timeline: Timeline, dominant: Side) -> List<Row> {
   ]))
   rows.append(hand_rows(:right, hand_on(:right, timeline, dominant)))
   rows.append(hand_rows(:left, hand_on(:left, timeline, dominant)))
-  rows.push(tier_row("face", timeline.face, cues => cues.map(cue => cue.detail)))
+  rows.push(face_row(timeline.face))
   rows.push(tier_row("gaze", timeline.gaze, cue => [cue.detail]))
 
   not_made = beat_row(
@@ -199,6 +215,11 @@ fn beat_row(name: Str, times: [Int], details: fn(Int) -> List<Detail>) -> Row {
   }
 
   Row { name, cells }
+}
+
+fn face_row(face: Tier<List<Cue>>) -> Row {
+  row = tier_row("face", face, cues => cues.map(cue => cue.detail))
+  Row { ..row, listing: :whole(tier.separate(face)) }
 }
 
 fn hand_rows(side: Side, hand: Tier<Activity>) -> List<Row> {
@@ -284,13 +305,13 @@ fn add_phases(edit cells: List<Cell>, details: Phases<Detail>, start: Int, end: 
 }
 
 // A row with a cell for each interval that has details.
-fn tier_row<T: Equal + Copy>(name: Str, tier: Tier<T>, details: fn(T) -> List<Detail>) -> Row {
+fn tier_row<T: Equal + Copy>(name: Str, values: Tier<T>, details: fn(T) -> List<Detail>) -> Row {
   claim result.name == name and is_in_order(result.cells)
   claim every moment: Int {
-    result.at(moment) == if tier.at(moment) is some(value) { details(value) } else { [] }
+    result.at(moment) == if values.at(moment) is some(value) { details(value) } else { [] }
   }
 
-  cells = tier.intervals.map(interval => Cell {
+  cells = values.intervals.map(interval => Cell {
     start: interval.start,
     end: interval.end,
     value: details(interval.value),
