@@ -183,6 +183,8 @@ pub fn Dictionary.option(self, kind: Kind, value: read Word?) -> Text? { @listed
 // The same, for any number of names that are joined by ~.
 fn Dictionary.phases(self, kind: Kind, value: read Word?) -> Phases<Text>? {
   word = try value
+
+  // This is only for speed. Most words have one phase, and splitting would copy them.
   if not word.text.has('~') { return [@listed(kind, word)] }
   word.split('~').map(part => @listed(kind, part))
 }

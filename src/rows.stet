@@ -186,12 +186,16 @@ pub proof fn dominance_only_swaps_hands(beats: [Beat], timeline: Timeline) {
   }
 }
 
+// Where `of` puts each hand's rows, after those for the gloss and the length.
+const rows_per_hand = 4
+const first_right_row = 2
+const first_left_row = first_right_row + rows_per_hand
+
+// The index of the same row for the other hand. A row that isn't a hand's is its own counterpart.
 spec fn counterpart(row: Int) -> Int {
-  match row {
-    2..=5 => row + 4
-    6..=9 => row - 4
-    else => row
-  }
+  if first_right_row <= row < first_right_row + rows_per_hand { return row + rows_per_hand }
+  if first_left_row <= row < first_left_row + rows_per_hand { return row - rows_per_hand }
+  row
 }
 
 fn hand_on(side: Side, timeline: Timeline, dominant: Side) -> read Tier<Activity> {

@@ -82,6 +82,7 @@ pub fn parse(
 
 // Fails with the first mistake, but reads on past it, since a later phase may name a location.
 fn parse_phases(word: Word, parse_phase: fn(Word) -> Detail fails Problem) -> Given {
+  // An empty word is a missing name, as in GIVE@, and not a phase to inherit.
   if not word.text.has('~') { return [parse_phase(word)] }
 
   var given = List<Detail?>(), problems = List<Problem>()
