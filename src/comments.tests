@@ -77,7 +77,7 @@ test "a comment's backslash costs just the examples that it cuts, and is their o
     skipped.append([example_of(lines, i), example_of(lines, i + 1)])
   }
 
-  scenarios.run(main.main, autostart: false, files: [("dict", helpers.dictionary_text)], () => {
+  scenarios.run(main.main, autostart: false, files: [("dict", helpers.english)], () => {
     uncut = run_command("dict --format csv", input: file_text(lines, ""))
     for message in uncut.stderr.lines() {
       if not skipped.has(example_of(lines, reported_line(message))) { messages.push(message) }

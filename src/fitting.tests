@@ -9,8 +9,7 @@ import ./source { Position }
 
 // The new lengths, or else why there are none.
 fn lengths(text: Str, length: Length) -> Text {
-  lexicon =
-    dictionary.parse("{helpers.dictionary_text}\nsign AGES shape=1 place=a ms={Int.max_value()}")
+  lexicon = dictionary.parse("{helpers.english}\nsign AGES shape=1 place=a ms={Int.max_value()}")
   beats = all_beats(notation.resolve(phrasing.parse(source.words(text, 1)).steps, lexicon))
   total = Total { length, position: Position { line: 9, column: 9 } }
   fitted = fit(beats, total) catch problem {
@@ -56,22 +55,9 @@ test "the greatest lengths are fitted exactly" {
 }
 
 // The remaining tests run the real main.
-const spanish_dictionary = """
-  shapes 1 5 B O
-  places pecho centro a b ipsi/contra
-  moves arco
-  faces pregunta
-  default ms=400
-  sign YO shape=1 place=pecho ms=200
-  sign IR shape=1 place=centro move=arco
-  sign DAR shape=O~5 place=pecho~ipsi ms=600
-  sign CASA shape=B place=centro ms=500 mirror
-  sign VIBRAR shape=1~5~1 place=centro ms=2
-  """
-
-fn run(examples: Str, format: Str = "csv") -> CommandResult {
+fn run(examples: Str, format: Str = "csv", entries: Str = helpers.spanish) -> CommandResult {
   var output = CommandResult {}
-  scenarios.run(main.main, autostart: false, files: [("dict", spanish_dictionary)], () => {
+  scenarios.run(main.main, autostart: false, files: [("dict", entries)], () => {
     output = run_command("dict --format {format}", input: examples)
   })
 
@@ -159,7 +145,8 @@ test "joined signs share a new length, and phases divide theirs" with scenarios 
     2,left,left place,0,50,pecho,dictionary,
 
     """
-  expect run("(1) /left /total=1000 YO/nd & IR _ DAR\n(2) /total=50 /left YO\n")
+  slower = helpers.spanish.replace("sign DAR ", "sign DAR ms=600 ")
+  expect run("(1) /left /total=1000 YO/nd & IR _ DAR\n(2) /total=50 /left YO\n", entries: slower)
     == CommandResult { stdout: expected }
 }
 

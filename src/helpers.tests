@@ -2,7 +2,8 @@
 import ./dictionary
 import ./source { Problem }
 
-pub const dictionary_text = """
+// Most tests use this dictionary.
+pub const english = """
   shapes 1 5 B G
   places chest front a b ipsi/contra
   moves tap flap toward/away
@@ -21,7 +22,27 @@ pub const dictionary_text = """
   sign SLIDE shape=1 place=front base-shape=B base-place=ipsi~contra
   """
 
-pub fn lexicon() -> dictionary.Dictionary { dictionary.parse(dictionary_text) }
+// This one is for the cases that the owner wrote.
+pub const spanish = """
+  shapes 1 5 B O
+  places pecho centro a b interlocutor ipsi/contra
+  moves arco
+  faces neutra pregunta negación triste alegre
+  default ms=400
+  sign YO shape=1 place=pecho ms=200
+  sign IR shape=1 place=centro move=arco
+  sign TRISTE shape=5 place=pecho face=triste
+  sign FELIZ shape=B place=pecho face=alegre ms=300
+  sign CASA shape=B place=centro ms=500 mirror
+  sign DAR shape=O~5 place=pecho~ipsi
+  sign ABRIR shape=O~B place=centro~ipsi mirror
+  sign LLEVAR shape=1 place=centro base-shape=B~O
+  sign VIBRAR shape=1~5~1 place=centro ms=2
+  """
+
+pub const spanish_with_default_face = spanish.replace("default ", "default face=neutra ")
+
+pub fn lexicon() -> dictionary.Dictionary { dictionary.parse(english) }
 
 pub fn listing(problems: [Problem]) -> Text {
   problems

@@ -3,23 +3,11 @@ import server/scenarios { CommandResult, run_command, start_command, write_file 
 import ./helpers
 
 fn with_tool(scene: fn()) {
-  scenarios.run(main, autostart: false, files: [("dict", helpers.dictionary_text)], scene)
+  scenarios.run(main, autostart: false, files: [("dict", helpers.english)], scene)
 }
 
-const spanish_dictionary = """
-  shapes 1 5 B
-  places pecho centro a interlocutor
-  moves arco
-  faces neutra pregunta negación triste alegre
-  default ms=400 face=neutra
-  sign YO shape=1 place=pecho ms=200
-  sign IR shape=1 place=centro move=arco
-  sign TRISTE shape=5 place=pecho face=triste
-  sign FELIZ shape=B place=pecho face=alegre ms=300
-  """
-
 fn with_spanish_tool(scene: fn()) {
-  scenarios.run(main, autostart: false, files: [("dict", spanish_dictionary)], scene)
+  scenarios.run(main, autostart: false, files: [("dict", helpers.spanish_with_default_face)], scene)
 }
 
 fn run_csv(examples: Str) -> CommandResult { run_command("dict --format csv", input: examples) }
@@ -350,8 +338,12 @@ test "nor can it make a name seem to move" with scenarios {
 
 test "each invisible character in the dictionary is reported, and stops the run" with scenarios {
   with_spanish_tool(() => {
-    write_file("dict", "{spanish_dictionary}\nsign YO\u{2060}\u{200d} shape=B place=a")
-    stderr = invisible("dict:10:8", "2060") + invisible("dict:10:9", "200D")
+    write_file(
+      "dict",
+      "{helpers.spanish_with_default_face}\nsign YO\u{2060}\u{200d} shape=B place=a",
+    )
+    line = helpers.spanish_with_default_face.lines().size + 1
+    stderr = invisible("dict:{line}:8", "2060") + invisible("dict:{line}:9", "200D")
     expect run_csv("YO") == CommandResult { exit_code: 2, stderr }
   })
 }
@@ -402,7 +394,7 @@ test "a skipped example with no label uses the name of its line" with scenarios 
 test "a comment may have invisible characters, and a file one byte order mark" with scenarios {
   with_spanish_tool(() => {
     expected = CommandResult { stdout: run_csv("YO").stdout }
-    write_file("dict", "\u{feff}# pasted\u{200b} \\\n{spanish_dictionary}")
+    write_file("dict", "\u{feff}# pasted\u{200b} \\\n{helpers.spanish_with_default_face}")
     expect run_csv("\u{feff}YO # pasted\u{200b}") == expected
     expect run_csv("\u{feff}\u{feff}YO").stderr == invisible("<stdin>:1:1", "FEFF")
   })
@@ -414,7 +406,7 @@ test "a CR by itself ends a comment, an example and a line of the dictionary" wi
     expect tier(expected, "gloss") == "0,200,ME,written 0,300,BIRD,written"
     expect run_csv("# Ana\rME\rBIRD\r") == expected
 
-    write_file("dict", helpers.dictionary_text.replace("\n", "\r"))
+    write_file("dict", helpers.english.replace("\n", "\r"))
     expect run_csv("\rME\rBIRD") == expected
   })
 }

@@ -3,7 +3,7 @@ import ./helpers
 import ./phrasing
 import ./source
 
-fn beats(text: Str, entries: Str = helpers.dictionary_text) -> List<Beat> {
+fn beats(text: Str, entries: Str = helpers.english) -> List<Beat> {
   steps = phrasing.parse(source.words(text, 1)).steps
   fitting.keep_lengths(resolve(steps, dictionary.parse(entries)))
 }

@@ -1,21 +1,9 @@
 // These tests run the real main on signs that have phases.
 import server/scenarios { CommandResult, run_command }
+import ./helpers
 import ./main
 
-const verbs = """
-  shapes 1 5 B O
-  places pecho centro a b ipsi/contra
-  moves arco
-  faces pregunta
-  default ms=400
-  sign YO shape=1 place=pecho ms=200
-  sign IR shape=1 place=centro move=arco
-  sign DAR shape=O~5 place=pecho~ipsi
-  sign ABRIR shape=O~B place=centro~ipsi mirror
-  sign LLEVAR shape=1 place=centro base-shape=B~O
-  """
-
-fn run(examples: Str, format: Str = "csv", dictionary: Str = verbs) -> CommandResult {
+fn run(examples: Str, format: Str = "csv", dictionary: Str = helpers.spanish) -> CommandResult {
   var output = CommandResult {}
   scenarios.run(main.main, autostart: false, files: [("dict", dictionary)], () => {
     output = run_command("dict --format {format}", input: examples)
@@ -189,10 +177,11 @@ test "a phase that can't be inherited is reported, and its example is skipped" w
 }
 
 test "a misspelled phase in the dictionary stops the run" with scenarios {
-  expect run("YO\n", dictionary: "{verbs}\nsign VER shape=1 place=pecho~cenrto\n")
+  line = helpers.spanish.lines().size + 1
+  expect run("YO\n", dictionary: "{helpers.spanish}\nsign VER shape=1 place=pecho~cenrto\n")
     == CommandResult {
       exit_code: 2,
-      stderr: "dict:11:30: 'cenrto' isn't among the dictionary's places\n",
+      stderr: "dict:{line}:30: 'cenrto' isn't among the dictionary's places\n",
     }
 }
 
