@@ -1,8 +1,7 @@
 // Draws files a line at a time, and checks what a backslash at the end of a comment changes. Each
 // file is compared with the same one without those backslashes.
 import server/scenarios { run_command }
-import ./helpers
-import ./main
+import ./helpers { english, with_tool }
 
 // N stands for the line's number, so the lengths in the CSV tell which lines were printed.
 table Signs | text: Str {
@@ -77,7 +76,7 @@ test "a comment's backslash costs just the examples that it cuts, and is their o
     skipped.append([example_of(lines, i), example_of(lines, i + 1)])
   }
 
-  scenarios.run(main.main, autostart: false, files: [("dict", helpers.english)], () => {
+  with_tool(english, () => {
     uncut = run_command("dict --format csv", input: file_text(lines, ""))
     for message in uncut.stderr.lines() {
       if not skipped.has(example_of(lines, reported_line(message))) { messages.push(message) }

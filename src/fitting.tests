@@ -1,15 +1,14 @@
 import server/scenarios { CommandResult, run_command }
 import ./dictionary
-import ./helpers
+import ./helpers { english, run_chart, run_csv, spanish }
 import ./lengths { Length }
-import ./main
 import ./notation
 import ./phrasing
 import ./source { Position }
 
 // The new lengths, or else why there are none.
 fn lengths(text: Str, length: Length) -> Text {
-  lexicon = dictionary.parse("{helpers.english}\nsign AGES shape=1 place=a ms={Int.max_value()}")
+  lexicon = dictionary.parse("{english}\nsign AGES shape=1 place=a ms={Int.max_value()}")
   beats = all_beats(notation.resolve(phrasing.parse(source.words(text, 1)).steps, lexicon))
   total = Total { length, position: Position { line: 9, column: 9 } }
   fitted = fit(beats, total) catch problem {
@@ -55,15 +54,6 @@ test "the greatest lengths are fitted exactly" {
 }
 
 // The remaining tests run the real main.
-fn run(examples: Str, format: Str = "csv", entries: Str = helpers.spanish) -> CommandResult {
-  var output = CommandResult {}
-  scenarios.run(main.main, autostart: false, files: [("dict", entries)], () => {
-    output = run_command("dict --format {format}", input: examples)
-  })
-
-  output
-}
-
 test "a total is shared among the signs of its own example" with scenarios {
   expected = """
     example,dominant,tier,start_ms,end_ms,value,origin,named
@@ -89,7 +79,8 @@ test "a total is shared among the signs of its own example" with scenarios {
     2,right,right place,0,200,pecho,dictionary,
 
     """
-  expect run("(1) /total=1000 YO YO YO\n(2) YO\n") == CommandResult { stdout: expected }
+  expect run_csv("(1) /total=1000 YO YO YO\n(2) YO\n", spanish)
+    == CommandResult { stdout: expected }
 }
 
 test "holds, expressions and the gaze cover the same signs as before" with scenarios {
@@ -113,7 +104,7 @@ test "holds, expressions and the gaze cover the same signs as before" with scena
 
 
     """
-  expect run("(1) /total=2400 CASA \{nd YO [pregunta <a IR>]}\n", format: "chart")
+  expect run_chart("(1) /total=2400 CASA \{nd YO [pregunta <a IR>]}\n", spanish)
     == CommandResult { stdout: expected }
 }
 
@@ -145,8 +136,8 @@ test "joined signs share a new length, and phases divide theirs" with scenarios 
     2,left,left place,0,50,pecho,dictionary,
 
     """
-  slower = helpers.spanish.replace("sign DAR ", "sign DAR ms=600 ")
-  expect run("(1) /left /total=1000 YO/nd & IR _ DAR\n(2) /total=50 /left YO\n", entries: slower)
+  slower = spanish.replace("sign DAR ", "sign DAR ms=600 ")
+  expect run_csv("(1) /left /total=1000 YO/nd & IR _ DAR\n(2) /total=50 /left YO\n", slower)
     == CommandResult { stdout: expected }
 }
 
@@ -172,7 +163,7 @@ test "a sign that isn't made still takes its share" with scenarios {
 
 
     """
-  expect run("(1) /total=1350 YO/nd \{nd CASA YO}\n", format: "chart") == CommandResult {
+  expect run_chart("(1) /total=1350 YO/nd \{nd CASA YO}\n", spanish) == CommandResult {
     exit_code: 1,
     stdout: expected,
     stderr: "<stdin>:1:27: CASA needs the left hand, which is still holding YO\n",
@@ -194,7 +185,7 @@ test "an example that can't be fitted is reported at its total, and skipped" wit
     2,right,right place,1,2,pecho,dictionary,
 
     """
-  expect run("(1) /total=2 YO YO YO\n(2) /total=2 YO YO\n") == CommandResult {
+  expect run_csv("(1) /total=2 YO YO YO\n(2) /total=2 YO YO\n", spanish) == CommandResult {
     exit_code: 1,
     stdout: expected,
     stderr: "<stdin>:1:5: can't fit this example to 2 ms: YO would get no time\n",
@@ -216,7 +207,7 @@ test "a total that isn't a length is reported, and its example is skipped" with 
     <stdin>:2:12: '2.4' isn't a length: expected a whole number of ms, from 1 to {Int.max_value()}
 
     """
-  expect run("(1) /total=0 YO\n(2) /total=2.4 YO\n(3) /total=300 YO\n")
+  expect run_csv("(1) /total=0 YO\n(2) /total=2.4 YO\n(3) /total=300 YO\n", spanish)
     == CommandResult { exit_code: 1, stdout: expected, stderr: messages }
 }
 
@@ -230,23 +221,25 @@ test "a late or second total is reported" with scenarios {
     <stdin>:2:16: /total= is given twice
 
     """
-  expect run("(1) YO /total=500 YO\n(2) /total=500 /total=500 YO\n")
+  expect run_csv("(1) YO /total=500 YO\n(2) /total=500 /total=500 YO\n", spanish)
     == CommandResult { exit_code: 1, stdout: expected, stderr: messages }
 }
 
 test "stretching makes room for phases that the dictionary's length has no time for"
     with scenarios {
   sign = "YO@a{"~b".repeat(200)}"
-  expect run(sign).stderr == "<stdin>:1:1: 200 ms is too short for the 201 phases of YO\n"
-  expect run("/total=200 {sign}").stderr
+  expect run_csv(sign, spanish).stderr
+    == "<stdin>:1:1: 200 ms is too short for the 201 phases of YO\n"
+  expect run_csv("/total=200 {sign}", spanish).stderr
     == "<stdin>:1:1: can't fit this example to 200 ms: 200 ms is too short for the 201 phases of YO\n"
 
-  stretched = run("/total=201 {sign}")
+  stretched = run_csv("/total=201 {sign}", spanish)
   expect stretched.exit_code == 0 and stretched.stdout.count(",right place,") == 201
 }
 
 test "an example that can't be read isn't fitted" with scenarios {
-  expect run("/total=1 YO GATO YO").stderr == "<stdin>:1:13: GATO isn't in the dictionary\n"
+  expect run_csv("/total=1 YO GATO YO", spanish).stderr
+    == "<stdin>:1:13: GATO isn't in the dictionary\n"
 }
 
 test "a sign that the dictionary makes too short can be stretched" with scenarios {
@@ -261,7 +254,7 @@ test "a sign that the dictionary makes too short can be stretched" with scenario
     1,right,right place,0,10,centro,dictionary,
 
     """
-  expect run("(1) /total=10 VIBRAR\n(2) /total=2 VIBRAR\n") == CommandResult {
+  expect run_csv("(1) /total=10 VIBRAR\n(2) /total=2 VIBRAR\n", spanish) == CommandResult {
     exit_code: 1,
     stdout: expected,
     stderr: "<stdin>:2:5: can't fit this example to 2 ms: 2 ms is too short for the 3 phases of VIBRAR\n",
@@ -271,20 +264,21 @@ test "a sign that the dictionary makes too short can be stretched" with scenario
 test "a sign that's too short is reported in order among the other mistakes" with scenarios {
   (unknown, too_short) =
     ("GATO isn't in the dictionary", "2 ms is too short for the 3 phases of VIBRAR")
-  expect run("(1) GATO VIBRAR\n(2) YO\n") == CommandResult {
-    ..run("(2) YO"),
+  expect run_csv("(1) GATO VIBRAR\n(2) YO\n", spanish) == CommandResult {
+    ..run_csv("(2) YO", spanish),
     exit_code: 1,
     stderr: "<stdin>:1:5: {unknown}\n<stdin>:1:10: {too_short}\n",
   }
 
-  expect run("VIBRAR GATO").stderr == "<stdin>:1:1: {too_short}\n<stdin>:1:8: {unknown}\n"
+  expect run_csv("VIBRAR GATO", spanish).stderr
+    == "<stdin>:1:1: {too_short}\n<stdin>:1:8: {unknown}\n"
 }
 
 test "a sign that's too short is its step's one message, even under an unknown expression"
     with scenarios {
   too_short = "<stdin>:1:6: 2 ms is too short for the 3 phases of VIBRAR\n"
   unknown = "'mal' isn't among the dictionary's faces\n"
-  expect run("[mal VIBRAR]").stderr == too_short
-  expect run("[mal VIBRAR YO]").stderr == "{too_short}<stdin>:1:2: {unknown}"
-  expect run("/total=2 [mal VIBRAR]").stderr == "<stdin>:1:11: {unknown}"
+  expect run_csv("[mal VIBRAR]", spanish).stderr == too_short
+  expect run_csv("[mal VIBRAR YO]", spanish).stderr == "{too_short}<stdin>:1:2: {unknown}"
+  expect run_csv("/total=2 [mal VIBRAR]", spanish).stderr == "<stdin>:1:11: {unknown}"
 }

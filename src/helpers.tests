@@ -1,5 +1,7 @@
 // What the tests of several modules share.
+import server/scenarios { CommandResult, run_command }
 import ./dictionary
+import ./main
 import ./source { Problem }
 
 // Most tests use this dictionary.
@@ -48,4 +50,24 @@ pub fn listing(problems: [Problem]) -> Text {
   problems
     .map(problem => "{problem.position.line}:{problem.position.column} {problem.message}")
     .join("\n")
+}
+
+// Runs the scene on a simulated machine that has the real main, and these entries in the file dict.
+pub fn with_tool(entries: Str, scene: fn()) {
+  scenarios.run(main.main, autostart: false, files: [("dict", entries)], scene)
+}
+
+// Runs main once, with the examples on standard input.
+pub fn run_with(options: Str, examples: Str, entries: Str = english) -> CommandResult {
+  var output = CommandResult {}
+  with_tool(entries, () => { output = run_command("dict {options}", input: examples) })
+  output
+}
+
+pub fn run_chart(examples: Str, entries: Str = english) -> CommandResult {
+  run_with("--format chart", examples, entries)
+}
+
+pub fn run_csv(examples: Str, entries: Str = english) -> CommandResult {
+  run_with("--format csv", examples, entries)
 }

@@ -1,8 +1,8 @@
 // Damages the model's examples and dictionaries, and checks that each mistake is reported where it
 // is, that nothing is guessed in its place, and that the other examples are unchanged.
 import unicode
-import server/scenarios { CommandResult, run_command }
-import ./main
+import server/scenarios { CommandResult }
+import ./helpers { run_csv }
 import ./model { Dictionary, Example, Model, position_after }
 
 // Three examples in a row. The middle one gets damaged.
@@ -17,19 +17,10 @@ fn Draft.file(self, added_lines: Int = 0) -> File {
   File { dictionary: @dictionary.text(), above, middle, below }
 }
 
-fn run_csv(dictionary: Str, examples: Str) -> CommandResult {
-  var output = CommandResult {}
-  scenarios.run(main.main, autostart: false, files: [("dict", dictionary)], () => {
-    output = run_command("dict --format csv", input: examples)
-  })
-
-  output
-}
-
 // Runs the file with this text in the middle, and returns the intervals and messages that are due
 // to it. The blank line keeps a stray backslash from joining it to the next example.
 fn File.run_with(self, damaged: Str) -> (Text, List<Text>) {
-  output = run_csv(@dictionary, "{@above.text}{damaged}\n{@below.text}")
+  output = run_csv("{@above.text}{damaged}\n{@below.text}", @dictionary)
   expect output.exit_code == if output.stderr.is_empty() { 0 } else { 1 }
 
   intervals = between(output.stdout.cut('\n').1 else "", @above.csv(), @below.csv())
@@ -202,7 +193,7 @@ test "an example that stops at a backslash is reported there, whatever it had so
   expect messages[0].starts_with("{position_after(kept, file.middle.first_line)}: ")
 
   // The file's end does just what a blank line does.
-  output = run_csv(file.dictionary, file.above.text + damaged)
+  output = run_csv(file.above.text + damaged, file.dictionary)
   expect output.exit_code == 1 and output.stdout.cut('\n').1 == file.above.csv()
   expect output.stderr == "{file.above.messages}<stdin>:{messages[0]}\n"
 }
@@ -241,7 +232,7 @@ test "an invisible character is its example's only message, wherever it is" (
 
 test "the characters next to the invisible ones may be in a label or a name" with scenarios {
   c = each("\u{ac}\u{ae}\u{2010}\u{2065}\u{fefe}\u{ff00}".char_list())
-  output = run_csv("shapes B\nplaces a\nsign A{c} shape=B place=a ms=1", "(1{c}) A{c}@x{c}=a")
+  output = run_csv("(1{c}) A{c}@x{c}=a", "shapes B\nplaces a\nsign A{c} shape=B place=a ms=1")
   expect output.exit_code == 0
   expect output.stdout.ends_with("\n1{c},right,right place,0,1,a,written,x{c}\n")
 }
@@ -284,7 +275,7 @@ test "a slip of one key stays inside its example" (
 
 // The dictionary has to stop the run, with one message, about what comes after `before`.
 fn expect_refusal(damaged: Str, before: Str) {
-  output = run_csv(damaged, "ME")
+  output = run_csv("ME", damaged)
   expect output.exit_code == 2 and output.stdout == ""
   expect output.stderr.lines().size == 1
   expect output.stderr.starts_with("dict:{position_after(before, 1)}: ")
@@ -313,7 +304,7 @@ test "an invisible character in the dictionary is reported, wherever it is" (
   (before, after) = cut_among_words(text, choice)
   for c in invisible_chars.chars {
     stderr = "dict:{position_after(before, 1)}: {invisible_message(c)}\n"
-    expect run_csv("\u{feff}{before}{c}{after}", "ME") == CommandResult { exit_code: 2, stderr }
+    expect run_csv("ME", "\u{feff}{before}{c}{after}") == CommandResult { exit_code: 2, stderr }
   }
 }
 

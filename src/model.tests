@@ -2,7 +2,7 @@
 // follows README.md and NOTES.md, thinks in left and right hands, and uses none of the program's
 // code.
 import server/scenarios { run_command }
-import ./main
+import ./helpers { with_tool }
 
 type Shape = flat | fist | hook
 type Place = chest | ipsi | contra
@@ -741,7 +741,7 @@ fn expect_match(run: Run, is_careless: Bool) {
   messages = models.map(model => model.messages).join("")
   exit_code = if messages.is_empty() { 0 } else { 1 }
 
-  scenarios.run(main.main, autostart: false, files: [("dict", entries)], () => {
+  with_tool(entries, () => {
     csv = run_command("dict --dominant {usual} --format csv", input: input)
     expect csv.stdout.cut('\n').1 == printed.map(model => model.csv()).join("")
     expect csv.stderr == messages and csv.exit_code == exit_code

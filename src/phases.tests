@@ -1,16 +1,6 @@
 // These tests run the real main on signs that have phases.
 import server/scenarios { CommandResult, run_command }
-import ./helpers
-import ./main
-
-fn run(examples: Str, format: Str = "csv", dictionary: Str = helpers.spanish) -> CommandResult {
-  var output = CommandResult {}
-  scenarios.run(main.main, autostart: false, files: [("dict", dictionary)], () => {
-    output = run_command("dict --format {format}", input: examples)
-  })
-
-  output
-}
+import ./helpers { run_chart, run_csv, spanish }
 
 test "a sign travels between places, which it may name on the way" with scenarios {
   expected = """
@@ -26,7 +16,8 @@ test "a sign travels between places, which it may name on the way" with scenario
     1,right,face,0,500,pregunta,written,
 
     """
-  expect run("(1) [pregunta IR@casa=a~b~casa/500]\n") == CommandResult { stdout: expected }
+  expect run_csv("(1) [pregunta IR@casa=a~b~casa/500]\n", spanish)
+    == CommandResult { stdout: expected }
 }
 
 test "an empty phase is inherited, and keeps the dictionary's mark" with scenarios {
@@ -47,7 +38,7 @@ test "an empty phase is inherited, and keeps the dictionary's mark" with scenari
     2,right,right place,400,800,a,written,
 
     """
-  expect run("(2) DAR@~b DAR@a/shape=~B\n") == CommandResult { stdout: expected }
+  expect run_csv("(2) DAR@~b DAR@a/shape=~B\n", spanish) == CommandResult { stdout: expected }
 }
 
 test "a mirroring hand mirrors each phase, and is held in the last" with scenarios {
@@ -77,7 +68,7 @@ test "a mirroring hand mirrors each phase, and is held in the last" with scenari
     3,left,left place,600,800,ipsi,dictionary,
 
     """
-  expect run("(3) /left ABRIR \{nd DAR@a~}\n") == CommandResult { stdout: expected }
+  expect run_csv("(3) /left ABRIR \{nd DAR@a~}\n", spanish) == CommandResult { stdout: expected }
 }
 
 test "each hand's shape and place are divided separately" with scenarios {
@@ -110,7 +101,7 @@ test "each hand's shape and place are divided separately" with scenarios {
     4,right,left place,500,700,b,written,casa
 
     """
-  expect run("(4) DAR@contra~/nd & IR@a~a~b/300 LLEVAR@a~casa=b\n")
+  expect run_csv("(4) DAR@contra~/nd & IR@a~a~b/300 LLEVAR@a~casa=b\n", spanish)
     == CommandResult { stdout: expected }
 }
 
@@ -135,7 +126,7 @@ test "the chart has a column for each phase" with scenarios {
 
 
     """
-  expect run("(5) DAR@pecho~centro~b/300 \{d YO/nd}\n", format: "chart")
+  expect run_chart("(5) DAR@pecho~centro~b/300 \{d YO/nd}\n", spanish)
     == CommandResult { stdout: expected }
 }
 
@@ -152,7 +143,7 @@ test "a sign that's too short for its phases is reported, and its example is ski
     7,right,right move,0,2,arco,dictionary,
 
     """
-  expect run("(6) YO IR@a~b~a/2\n(7) IR@a~b/2\n") == CommandResult {
+  expect run_csv("(6) YO IR@a~b~a/2\n(7) IR@a~b/2\n", spanish) == CommandResult {
     exit_code: 1,
     stdout: expected,
     stderr: "<stdin>:1:8: 2 ms is too short for the 3 phases of IR\n",
@@ -169,7 +160,7 @@ test "a phase that can't be inherited is reported, and its example is skipped" w
     9,right,right place,0,200,pecho,dictionary,
 
     """
-  expect run("(8) DAR@a~~b\n(9) YO\n") == CommandResult {
+  expect run_csv("(8) DAR@a~~b\n(9) YO\n", spanish) == CommandResult {
     exit_code: 1,
     stdout: expected,
     stderr: "<stdin>:1:5: DAR can't inherit a phase of its place: it has 3 phases here, and 2 in the dictionary\n",
@@ -177,12 +168,11 @@ test "a phase that can't be inherited is reported, and its example is skipped" w
 }
 
 test "a misspelled phase in the dictionary stops the run" with scenarios {
-  line = helpers.spanish.lines().size + 1
-  expect run("YO\n", dictionary: "{helpers.spanish}\nsign VER shape=1 place=pecho~cenrto\n")
-    == CommandResult {
-      exit_code: 2,
-      stderr: "dict:{line}:30: 'cenrto' isn't among the dictionary's places\n",
-    }
+  line = spanish.lines().size + 1
+  expect run_csv("YO\n", "{spanish}\nsign VER shape=1 place=pecho~cenrto\n") == CommandResult {
+    exit_code: 2,
+    stderr: "dict:{line}:30: 'cenrto' isn't among the dictionary's places\n",
+  }
 }
 
 fn without_shapes_and_places(output: CommandResult) -> List<Text> {
@@ -195,12 +185,12 @@ fn without_shapes_and_places(output: CommandResult) -> List<Text> {
 test "phases change no other tier, so no time and no count of signs" with scenarios {
   (places, shapes) = ("~b".repeat(each(0, 1, 6)), "~5".repeat(each(0, 2, 6)))
   (before, after) = (`YO/nd {nd [pregunta <a`, `/7> YO]}`)
-  expect without_shapes_and_places(run("{before} IR@a{places}/shape=O{shapes}{after}"))
-    == without_shapes_and_places(run("{before} IR@a/shape=O{after}"))
+  expect without_shapes_and_places(run_csv("{before} IR@a{places}/shape=O{shapes}{after}", spanish))
+    == without_shapes_and_places(run_csv("{before} IR@a/shape=O{after}", spanish))
 }
 
 test "a sign that isn't made shows no phases, and adds no column" with scenarios {
-  output = run(`YO {d DAR}`, format: "chart")
+  output = run_chart(`YO {d DAR}`, spanish)
   expect output.stderr == "<stdin>:1:7: DAR needs the right hand, which is still holding YO\n"
   expect output.stdout.lines()[3].words().list() == ["ms", "0", "200", "600"]
 }
