@@ -71,3 +71,23 @@ pub fn run_chart(examples: Str, entries: Str = english) -> CommandResult {
 pub fn run_csv(examples: Str, entries: Str = english) -> CommandResult {
   run_with("--format csv", examples, entries)
 }
+
+// The start, end, value, origin and any name of each detail in one tier of the output.
+pub fn tier_lines(output: CommandResult, name: Str) -> Text {
+  output.stdout.lines()
+    .filter_map(line => line.cut_text(",{name},").1)
+    .map(rest => rest.trim_suffix(","))
+    .join(" ")
+}
+
+pub fn nothing_follows(position: Str) -> Text {
+  "<stdin>:{position}: this '\\' continues the example, but nothing follows\n"
+}
+
+pub fn comment_ends(position: Str) -> Text {
+  "<stdin>:{position}: this comment ends in '\\', but the next line starts a new example\n"
+}
+
+pub fn invisible_character(place: Str, code: Str) -> Text {
+  "{place}: there's an invisible character here, U+{code}\n"
+}

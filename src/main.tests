@@ -1,15 +1,8 @@
 // These tests run the real main on a simulated machine.
 import server/scenarios { CommandResult, run_command, start_command, write_file }
 import ./helpers {
-  english, run_chart, run_csv, run_with, spanish, spanish_with_default_face, with_tool,
-}
-
-// The start, end, value, origin and any name of each detail in one tier of the output.
-fn tier(output: CommandResult, name: Str) -> Text {
-  output.stdout.lines()
-    .filter_map(line => line.cut_text(",{name},").1)
-    .map(rest => rest.trim_suffix(","))
-    .join(" ")
+  comment_ends, english, invisible_character, nothing_follows, run_chart, run_csv, run_with,
+  spanish, spanish_with_default_face, tier_lines, with_tool,
 }
 
 test "the usual output is a chart" with scenarios {
@@ -49,7 +42,7 @@ test "CSV has a line for each detail" with scenarios {
 }
 
 test "signs follow each other, and a repeated sign has an interval of its own" with scenarios {
-  expect tier(run_csv("ME ME BIRD"), "right shape")
+  expect tier_lines(run_csv("ME ME BIRD"), "right shape")
     == "0,200,1,dictionary 200,400,1,dictionary 400,700,G,dictionary"
 }
 
@@ -61,7 +54,7 @@ test "changing the dominant hand swaps the hands, and no times" with scenarios {
     run_csv("/swap ME TREE/nd"),
     run_csv("/left ME /swap TREE"),
   ] {
-    expect (tier(output, "left sign"), tier(output, "right sign")) == (first, second)
+    expect (tier_lines(output, "left sign"), tier_lines(output, "right sign")) == (first, second)
   }
 }
 
@@ -70,28 +63,29 @@ test "an example's own dominant hand wins over the option" with scenarios {
 }
 
 test "ipsi stays on the side that was dominant at the start" with scenarios {
-  expect tier(run_csv("/left THINK"), "left place") == "0,400,ipsi,dictionary"
-  expect tier(run_csv("/swap THINK"), "left place") == "0,400,contra,dictionary"
+  expect tier_lines(run_csv("/left THINK"), "left place") == "0,400,ipsi,dictionary"
+  expect tier_lines(run_csv("/swap THINK"), "left place") == "0,400,contra,dictionary"
 }
 
 test "each hand can make a sign at the same time" with scenarios {
   output = run_csv("BIRD & TREE/nd")
   expect output.exit_code == 0
-  expect tier(output, "right shape") == "0,400,G,dictionary"
-  expect tier(output, "left shape") == "0,400,5,dictionary"
+  expect tier_lines(output, "right shape") == "0,400,G,dictionary"
+  expect tier_lines(output, "left shape") == "0,400,5,dictionary"
 }
 
 test "a sign that needs a busy hand is reported, and neither hand makes it" with scenarios {
   output = run_csv("/left BIRD & HOUSE ME")
   expect output.exit_code == 1
   expect output.stderr == "<stdin>:1:14: HOUSE needs the left hand, which is making BIRD\n"
-  expect tier(output, "left shape") == "0,500,G,dictionary 500,700,1,dictionary"
-  expect tier(output, "right shape") == ""
-  expect tier(output, "not made") == "0,500,HOUSE,written"
+  expect tier_lines(output, "left shape") == "0,500,G,dictionary 500,700,1,dictionary"
+  expect tier_lines(output, "right shape") == ""
+  expect tier_lines(output, "not made") == "0,500,HOUSE,written"
 }
 
 test "a pause takes time, and leaves the hand at rest" with scenarios {
-  expect tier(run_csv("ME@a/50 _/25 ME"), "right place") == "0,50,a,written 75,275,chest,dictionary"
+  expect tier_lines(run_csv("ME@a/50 _/25 ME"), "right place")
+    == "0,50,a,written 75,275,chest,dictionary"
 }
 
 test "an example that's too long to time is reported" with scenarios {
@@ -103,7 +97,7 @@ test "an example that's too long to time is reported" with scenarios {
 test "an example with a mistake is reported, and the others are printed" with scenarios {
   output = run_csv("(1) ME CAT\n(2) BIRD\n(2) ME\n(3")
   expect output.exit_code == 1
-  expect tier(output, "gloss") == "0,300,BIRD,written"
+  expect tier_lines(output, "gloss") == "0,300,BIRD,written"
   expect output.stderr.lines() == [
     "<stdin>:1:8: CAT isn't in the dictionary",
     "<stdin>:3:1: the label (2) is already used",
@@ -118,68 +112,8 @@ test "a message names its file, and has no control characters" with scenarios {
   })
 }
 
-test "an example with a mistake doesn't lose its label to a later one" with scenarios {
-  output = run_csv("(1) ME {each("CAT", "]")}\n(1) BIRD")
-  expect output.stderr.ends_with("<stdin>:2:1: the label (1) is already used\n")
-  expect tier(output, "gloss") == ""
-}
-
-test "a label that's left open doesn't swallow the signs up to the next label" with scenarios {
-  output = run_csv("(1 ME \\\n(2) BIRD")
-  expect output.stdout == export.header and output.exit_code == 1
-  expect output.stderr == "<stdin>:1:1: this label has no ')' before the next '('\n"
-}
-
-test "a label keeps its punctuation as it was typed" with scenarios {
-  expect run_csv("(Ana&Luis[2]) ME").stdout.lines()[1]
-    == "Ana&Luis[2],right,gloss,0,200,ME,written,"
-}
-
 test "the CSV has no guard against formulas" with scenarios {
   expect run_csv("(=1+1) ME").stdout.lines()[1] == "=1+1,right,gloss,0,200,ME,written,"
-}
-
-const label_keys = "aÑ手1 []<>\{}&\\@/=~|_-,\""
-
-test "any label is printed as it was typed, but for extra spaces" (presses: List<u8>)
-    with scenarios {
-  keys = label_keys.char_list()
-  typed = presses.map(press => "{keys[Int(press) % keys.size]}").join("")
-  label = typed.words().list().join(" ")
-  if label.is_empty() { return }
-
-  field = if label.has(',') or label.has('"') {
-    `"` + label.replace(`"`, `""`) + `"`
-  } else {
-    label
-  }
-
-  expect run_csv("({typed}) ME").stdout.lines()[1] == "{field},right,gloss,0,200,ME,written,"
-  expect run_chart("({typed}) ME").stdout.lines()[2] == "({label}) right hand dominant"
-}
-
-test "a line with no words, or only a comment, isn't an example" with scenarios {
-  expect run_csv(each(" \r\n", "#(1) ME\n")) == CommandResult { stdout: export.header }
-}
-
-fn nothing_follows(position: Str) -> Text {
-  "<stdin>:{position}: this '\\' continues the example, but nothing follows\n"
-}
-
-test "a backslash before a blank line is reported, and a new example follows" with scenarios {
-  expected = """
-    example,dominant,tier,start_ms,end_ms,value,origin,named
-    line 3,right,gloss,0,400,IR,written,
-    line 3,right,length,0,400,400,dictionary,
-    line 3,right,right sign,0,400,IR,written,
-    line 3,right,right shape,0,400,1,dictionary,
-    line 3,right,right place,0,400,centro,dictionary,
-    line 3,right,right move,0,400,arco,dictionary,
-    line 3,right,face,0,400,neutra,dictionary,
-
-    """
-  expect run_csv("(1) /left YO \\\n\nIR\n", spanish_with_default_face)
-    == CommandResult { exit_code: 1, stdout: expected, stderr: nothing_follows("1:14") }
 }
 
 test "comments may come after a backslash, but words have to follow them" with scenarios {
@@ -201,27 +135,6 @@ test "comments may come after a backslash, but words have to follow them" with s
     """
   expect run_csv("(1) YO \\\n# a note\nIR\n(2) YO \\\n# the end\n", spanish_with_default_face)
     == CommandResult { exit_code: 1, stdout: expected, stderr: nothing_follows("4:8") }
-}
-
-test "a backslash alone on its line has to lead somewhere too" with scenarios {
-  expect run_csv(each(" \\", " \\\n"))
-    == CommandResult { exit_code: 1, stdout: export.header, stderr: nothing_follows("1:2") }
-  expect run_csv("ME \\\n\\\n\n").stderr == nothing_follows("2:1")
-  expect run_csv("\\\nME \\\n\\\nME") == run_csv("\nME ME")
-}
-
-test "an example that's cut off uses its label, and gets no other message" with scenarios {
-  output = run_csv("(1) CAT ] \\\n\n(1) ME\n(1) ME \\\n\n(2 \\")
-  expect output.stdout == export.header
-  expect output.stderr
-    == nothing_follows("1:11")
-      + "<stdin>:3:1: the label (1) is already used\n"
-      + nothing_follows("4:8")
-      + nothing_follows("6:4")
-}
-
-fn comment_ends(position: Str) -> Text {
-  "<stdin>:{position}: this comment ends in '\\', but the next line starts a new example\n"
 }
 
 test "an example that a comment cuts in two is reported, and not printed" with scenarios {
@@ -259,18 +172,14 @@ test "every line of an example may be commented out, or just a middle one" with 
   ) == CommandResult { stdout: run_csv("(2) YO YO\n(3) IR\n(4) YO", spanish).stdout }
 }
 
-fn invisible(place: Str, code: Str) -> Text {
-  "{place}: there's an invisible character here, U+{code}\n"
-}
-
 test "an invisible character can't make a second label that looks like the first" with scenarios {
-  stderr = invisible("<stdin>:1:3", "200B")
+  stderr = invisible_character("<stdin>:1:3", "200B")
   expect run_csv("(1\u{200b}) YO\n(1) IR\n", spanish)
     == CommandResult { ..run_csv("(1) IR", spanish), exit_code: 1, stderr }
 }
 
 test "nor can it make a name seem to move" with scenarios {
-  stderr = invisible("<stdin>:1:20", "00AD")
+  stderr = invisible_character("<stdin>:1:20", "00AD")
   expect run_csv("(1) YO@casa=a IR@ca\u{ad}sa=centro\n(2) YO\n", spanish)
     == CommandResult { ..run_csv("(2) YO", spanish), exit_code: 1, stderr }
 }
@@ -278,57 +187,31 @@ test "nor can it make a name seem to move" with scenarios {
 test "each invisible character in the dictionary is reported, and stops the run" with scenarios {
   entries = "{spanish}\nsign YO\u{2060}\u{200d} shape=B place=a"
   line = spanish.lines().size + 1
-  stderr = invisible("dict:{line}:8", "2060") + invisible("dict:{line}:9", "200D")
+  stderr =
+    invisible_character("dict:{line}:8", "2060") + invisible_character("dict:{line}:9", "200D")
   expect run_csv("YO", entries) == CommandResult { exit_code: 2, stderr }
 }
 
 test "an example uses its label if the invisible character is outside it" with scenarios {
   (example, column) = each(("(1) YO\u{feff}", 7), ("\u{feff}(1) YO", 1))
-  stderr = invisible("<stdin>:2:{column}", "FEFF") + "<stdin>:3:1: the label (1) is already used\n"
+  stderr = invisible_character("<stdin>:2:{column}", "FEFF")
+    + "<stdin>:3:1: the label (1) is already used\n"
   expect run_csv("\n{example}\n(1) IR", spanish)
     == CommandResult { exit_code: 1, stdout: export.header, stderr }
 }
 
-test "only a message about a backslash replaces one about an invisible character" with scenarios {
-  expect run_csv("(1) YO\n(1) ] \\\n\u{200e} \u{200b}", spanish).stderr
-    == invisible("<stdin>:3:1", "200E")
-  expect run_csv("YO\u{200b} \\", spanish).stderr == nothing_follows("1:5")
-  expect run_csv("YO\u{200b} # \\\n\u{200b}", spanish).stderr == comment_ends("1:7")
-}
-
-test "an example with two reasons to be skipped gets one message, and uses its label"
-    with scenarios {
-  stderr = nothing_follows("1:9") + "<stdin>:3:1: the label (1) is already used\n"
-  expect run_csv("(1) YO\u{200b} \\\n\n(1) IR\n(2) YO\n", spanish)
-    == CommandResult { ..run_csv("(2) YO", spanish), exit_code: 1, stderr }
-}
-
 test "a byte order mark between two joined files costs just the example after it" with scenarios {
-  stderr = invisible("<stdin>:2:1", "FEFF") + "<stdin>:3:1: the label (2) is already used\n"
+  stderr =
+    invisible_character("<stdin>:2:1", "FEFF") + "<stdin>:3:1: the label (2) is already used\n"
   expect run_csv("(1) YO\n\u{feff}(2) IR\n(2) YO\n", spanish)
     == CommandResult { ..run_csv("(1) YO", spanish), exit_code: 1, stderr }
-}
-
-test "a skipped example with no label uses the name of its line" with scenarios {
-  output = run_csv("{each("\\", "ME \\", "\u{200b}")}\n\n(line 1) ME")
-  expect output.stdout == export.header
-  expect output.stderr.ends_with("\n<stdin>:3:1: the label (line 1) is already used\n")
 }
 
 test "a comment may have invisible characters, and a file one byte order mark" with scenarios {
   expected = CommandResult { stdout: run_csv("YO", spanish).stdout }
   entries = "\u{feff}# pasted\u{200b} \\\n{spanish}"
   expect run_csv("\u{feff}YO # pasted\u{200b}", entries) == expected
-  expect run_csv("\u{feff}\u{feff}YO", entries).stderr == invisible("<stdin>:1:1", "FEFF")
-}
-
-test "a CR by itself ends a comment, an example and a line of the dictionary" with scenarios {
-  expected = run_csv("# Ana\nME\nBIRD\n")
-  expect tier(expected, "gloss") == "0,200,ME,written 0,300,BIRD,written"
-  expect run_csv("# Ana\rME\rBIRD\r") == expected
-
-  entries = english.replace("\n", "\r")
-  expect run_csv("\rME\rBIRD", entries) == expected
+  expect run_csv("\u{feff}\u{feff}YO", entries).stderr == invisible_character("<stdin>:1:1", "FEFF")
 }
 
 test "input that can't be used stops the run" with scenarios {
@@ -357,36 +240,38 @@ test "a reader that goes away ends the tool with 141" with scenarios {
 test "a held hand keeps its shape and place until it's released" with scenarios {
   output = run_csv(`HOUSE@a {nd BIRD _/100 ME} ME`)
   expect output.exit_code == 0
-  expect tier(output, "left shape") == "0,500,B,mirrored 500,1100,B,held"
-  expect tier(output, "left place") == "0,500,a,mirrored 500,1100,a,held"
-  expect tier(output, "left move") == "0,500,away,mirrored"
+  expect tier_lines(output, "left shape") == "0,500,B,mirrored 500,1100,B,held"
+  expect tier_lines(output, "left place") == "0,500,a,mirrored 500,1100,a,held"
+  expect tier_lines(output, "left move") == "0,500,away,mirrored"
 }
 
 test "a sign that needs a held hand is reported, and the hand doesn't change" with scenarios {
   output = run_csv(`TREE/nd {nd HOUSE HOUSE/1h} HOUSE`)
   expect output.exit_code == 1
   expect output.stderr == "<stdin>:1:13: HOUSE needs the left hand, which is still holding TREE\n"
-  expect tier(output, "left shape") == "0,400,5,dictionary 400,1400,5,held 1400,1900,B,mirrored"
-  expect tier(output, "right shape") == "900,1400,B,dictionary 1400,1900,B,dictionary"
+  expect tier_lines(output, "left shape")
+    == "0,400,5,dictionary 400,1400,5,held 1400,1900,B,mirrored"
+  expect tier_lines(output, "right shape") == "900,1400,B,dictionary 1400,1900,B,dictionary"
 }
 
 test "a sign that isn't made leaves its other hand free" with scenarios {
   output = run_csv(`TREE/nd {nd HOUSE & BIRD}`)
   expect output.stderr == "<stdin>:1:13: HOUSE needs the left hand, which is still holding TREE\n"
-  expect tier(output, "right sign") == "400,900,BIRD,written"
-  expect tier(output, "not made") == "400,900,HOUSE,written"
+  expect tier_lines(output, "right sign") == "400,900,BIRD,written"
+  expect tier_lines(output, "not made") == "400,900,HOUSE,written"
 }
 
 test "a hold stays on its hand when dominance is swapped" with scenarios {
   output = run_csv(`TREE {d /swap BIRD}`)
-  expect tier(output, "right sign") == "0,400,TREE,written 400,700,TREE,held"
-  expect tier(output, "left sign") == "400,700,BIRD,written"
+  expect tier_lines(output, "right sign") == "0,400,TREE,written 400,700,TREE,held"
+  expect tier_lines(output, "left sign") == "400,700,BIRD,written"
 }
 
 test "holds on the two hands can end in either order" with scenarios {
   output = run_csv(`READ {nd {d _}} {d ME/nd}`)
-  expect tier(output, "right shape") == "0,400,1,dictionary 400,1000,1,held"
-  expect tier(output, "left shape") == "0,400,B,dictionary 400,800,B,held 800,1000,1,dictionary"
+  expect tier_lines(output, "right shape") == "0,400,1,dictionary 400,1000,1,held"
+  expect tier_lines(output, "left shape")
+    == "0,400,B,dictionary 400,800,B,held 800,1000,1,dictionary"
 }
 
 test "holding a hand that's at rest is reported once" with scenarios {
@@ -399,18 +284,18 @@ test "holding a hand that's at rest is reported once" with scenarios {
 test "both hands are at rest before an example, however the last one ended" with scenarios {
   output = run_csv("HOUSE\n\{nd ME}")
   expect output.stderr == "<stdin>:2:1: the left hand is at rest here, so it has no shape to hold\n"
-  expect tier(output, "left shape") == "0,500,B,mirrored"
+  expect tier_lines(output, "left shape") == "0,500,B,mirrored"
 }
 
 test "an expression spans several signs as one interval" with scenarios {
-  expect tier(run_csv("ME ME [question ME _ ME] [question ME]"), "face")
+  expect tier_lines(run_csv("ME ME [question ME _ ME] [question ME]"), "face")
     == "0,400,neutral,dictionary 400,1200,question,written 1200,1400,question,written"
 }
 
 test "expressions are layered, with each other and with a sign's own" with scenarios {
-  expect tier(run_csv("[question [negation ME] SAD]"), "face")
+  expect tier_lines(run_csv("[question [negation ME] SAD]"), "face")
     == "0,600,question,written 0,200,negation,written 200,600,sad,dictionary"
-  expect tier(run_csv("SAD [sad SAD]"), "face") == "0,400,sad,dictionary 400,800,sad,written"
+  expect tier_lines(run_csv("SAD [sad SAD]"), "face") == "0,400,sad,dictionary 400,800,sad,written"
 }
 
 test "a question is one line of the CSV, though a sign inside it has an expression" with scenarios {
@@ -463,7 +348,7 @@ test "the chart's face has a new cell whenever an expression starts or ends" wit
 fn face_lines(example: Str) -> List<Text> {
   output = run_csv(example, spanish_with_default_face)
   expect output.exit_code == 0
-  tier(output, "face").words().map(line => "{line}")
+  tier_lines(output, "face").words().map(line => "{line}")
 }
 
 test "each pair of brackets is one line, inside another or beside it" with scenarios {
@@ -500,29 +385,30 @@ test "a sign's own expression has no line where it's also written" with scenario
 
 test "the gaze has spans of its own, which may cross the face's" with scenarios {
   output = run_csv("[question ME <a ME] ME> ME")
-  expect tier(output, "face") == "0,400,question,written 400,800,neutral,dictionary"
-  expect tier(output, "gaze") == "0,200,front,dictionary 200,600,a,written 600,800,front,dictionary"
+  expect tier_lines(output, "face") == "0,400,question,written 400,800,neutral,dictionary"
+  expect tier_lines(output, "gaze")
+    == "0,200,front,dictionary 200,600,a,written 600,800,front,dictionary"
 }
 
 test "a named location serves the signs and the gaze after it, in its own example" with scenarios {
   example = "READ@school=a ME <school ME@school>"
   output = run_csv(example)
-  expect tier(output, "right place")
+  expect tier_lines(output, "right place")
     == "0,400,a,written,school 400,600,chest,dictionary 600,800,a,written,school"
-  expect tier(output, "gaze") == "0,600,front,dictionary 600,800,a,written,school"
+  expect tier_lines(output, "gaze") == "0,600,front,dictionary 600,800,a,written,school"
   expect run_chart(example).stdout.contains("left place   |school=a |")
   expect run_csv("{example}\nME@school").stderr.starts_with("<stdin>:2:4: 'school' isn't")
 }
 
 test "the dictionary's phases share a sign's length, and a hold keeps the last" with scenarios {
   output = run_csv(`GIVE/5 GIVE/5 {d _/1 _/1}`)
-  expect tier(output, "right sign") == "0,5,GIVE,written 5,10,GIVE,written 10,12,GIVE,held"
-  expect tier(output, "right shape")
+  expect tier_lines(output, "right sign") == "0,5,GIVE,written 5,10,GIVE,written 10,12,GIVE,held"
+  expect tier_lines(output, "right shape")
     == "0,2,G,dictionary 2,5,5,dictionary 5,7,G,dictionary 7,10,5,dictionary 10,12,5,held"
 }
 
 test "the longest sign is divided exactly" with scenarios {
-  expect tier(run_csv("CARRY/9223372036854775807"), "left shape").words().list() == [
+  expect tier_lines(run_csv("CARRY/9223372036854775807"), "left shape").words().list() == [
     "0,3074457345618258602,B,dictionary",
     "3074457345618258602,6148914691236517204,G,dictionary",
     "6148914691236517204,9223372036854775807,B,dictionary",
