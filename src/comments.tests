@@ -1,7 +1,68 @@
-// Draws files a line at a time, and checks what a backslash at the end of a comment changes. Each
-// file is compared with the same one without those backslashes.
-import server/scenarios { run_command }
-import ./helpers { english, with_tool }
+// Comments, and the backslashes in and around them.
+import server/scenarios { CommandResult, run_command }
+import ./export
+import ./helpers {
+  comment_ends, english, nothing_follows, run_csv, spanish, spanish_with_default_face, with_tool,
+}
+
+test "comments may come after a backslash, but words have to follow them" with scenarios {
+  expected = """
+    example,dominant,tier,start_ms,end_ms,value,origin,named
+    1,right,gloss,0,200,YO,written,
+    1,right,gloss,200,600,IR,written,
+    1,right,length,0,200,200,dictionary,
+    1,right,length,200,600,400,dictionary,
+    1,right,right sign,0,200,YO,written,
+    1,right,right sign,200,600,IR,written,
+    1,right,right shape,0,200,1,dictionary,
+    1,right,right shape,200,600,1,dictionary,
+    1,right,right place,0,200,pecho,dictionary,
+    1,right,right place,200,600,centro,dictionary,
+    1,right,right move,200,600,arco,dictionary,
+    1,right,face,0,600,neutra,dictionary,
+
+    """
+  expect run_csv("(1) YO \\\n# a note\nIR\n(2) YO \\\n# the end\n", spanish_with_default_face)
+    == CommandResult { exit_code: 1, stdout: expected, stderr: nothing_follows("4:8") }
+}
+
+test "an example that a comment cuts in two is reported, and not printed" with scenarios {
+  expect run_csv("(1) /left YO # note \\\nIR\n(2) YO\n", spanish)
+    == CommandResult { ..run_csv("(2) YO", spanish), exit_code: 1, stderr: comment_ends("1:21") }
+}
+
+test "so is the rest of an example whose first line is commented out" with scenarios {
+  expect run_csv("(1) YO\n# (2) /left YO \\  \n    IR \\\n    YO\n(3) IR\n", spanish)
+    == CommandResult {
+      ..run_csv("(1) YO\n(3) IR", spanish),
+      exit_code: 1,
+      stderr: comment_ends("2:16"),
+    }
+}
+
+test "both halves of a cut example use their labels" with scenarios {
+  stderr = comment_ends("1:15")
+    + "<stdin>:3:1: the label (1) is already used\n"
+    + "<stdin>:4:1: the label (2) is already used\n"
+  expect run_csv("(1) YO # note \\\n(2) IR\n(1) IR\n(2) YO\n(3) YO\n", spanish)
+    == CommandResult { ..run_csv("(3) YO", spanish), exit_code: 1, stderr }
+}
+
+test "each cut is reported, and nothing else about the pieces" with scenarios {
+  stderr = comment_ends("1:13") + comment_ends("2:8")
+  expect run_csv("(1) A\u{301}RBOL # \\\n(1) ] #\\\nYO \\\n", spanish)
+    == CommandResult { exit_code: 1, stdout: export.header, stderr }
+}
+
+test "every line of an example may be commented out, or just a middle one" with scenarios {
+  expect run_csv(
+    "# (1) YO \\\n#    IR\n(2) YO \\\n# IR \\\nYO\n(3) IR # note \\\n\n(4) YO\n",
+    spanish,
+  ) == CommandResult { stdout: run_csv("(2) YO YO\n(3) IR\n(4) YO", spanish).stdout }
+}
+
+// The rest of this file is a model, which is kept apart from the code that it checks. It draws
+// files a line at a time, and compares each with the same one without its comments' backslashes.
 
 // N stands for the line's number, so the lengths in the CSV tell which lines were printed.
 table Signs | text: Str {

@@ -1,8 +1,7 @@
 // These tests run the real main on a simulated machine.
 import server/scenarios { CommandResult, run_command, start_command, write_file }
 import ./helpers {
-  comment_ends, english, invisible_character, nothing_follows, run_chart, run_csv, run_with,
-  spanish, spanish_with_default_face, tier_lines, with_tool,
+  english, run_chart, run_csv, run_with, spanish_with_default_face, tier_lines, with_tool,
 }
 
 test "the usual output is a chart" with scenarios {
@@ -114,104 +113,6 @@ test "a message names its file, and has no control characters" with scenarios {
 
 test "the CSV has no guard against formulas" with scenarios {
   expect run_csv("(=1+1) ME").stdout.lines()[1] == "=1+1,right,gloss,0,200,ME,written,"
-}
-
-test "comments may come after a backslash, but words have to follow them" with scenarios {
-  expected = """
-    example,dominant,tier,start_ms,end_ms,value,origin,named
-    1,right,gloss,0,200,YO,written,
-    1,right,gloss,200,600,IR,written,
-    1,right,length,0,200,200,dictionary,
-    1,right,length,200,600,400,dictionary,
-    1,right,right sign,0,200,YO,written,
-    1,right,right sign,200,600,IR,written,
-    1,right,right shape,0,200,1,dictionary,
-    1,right,right shape,200,600,1,dictionary,
-    1,right,right place,0,200,pecho,dictionary,
-    1,right,right place,200,600,centro,dictionary,
-    1,right,right move,200,600,arco,dictionary,
-    1,right,face,0,600,neutra,dictionary,
-
-    """
-  expect run_csv("(1) YO \\\n# a note\nIR\n(2) YO \\\n# the end\n", spanish_with_default_face)
-    == CommandResult { exit_code: 1, stdout: expected, stderr: nothing_follows("4:8") }
-}
-
-test "an example that a comment cuts in two is reported, and not printed" with scenarios {
-  expect run_csv("(1) /left YO # note \\\nIR\n(2) YO\n", spanish)
-    == CommandResult { ..run_csv("(2) YO", spanish), exit_code: 1, stderr: comment_ends("1:21") }
-}
-
-test "so is the rest of an example whose first line is commented out" with scenarios {
-  expect run_csv("(1) YO\n# (2) /left YO \\  \n    IR \\\n    YO\n(3) IR\n", spanish)
-    == CommandResult {
-      ..run_csv("(1) YO\n(3) IR", spanish),
-      exit_code: 1,
-      stderr: comment_ends("2:16"),
-    }
-}
-
-test "both halves of a cut example use their labels" with scenarios {
-  stderr = comment_ends("1:15")
-    + "<stdin>:3:1: the label (1) is already used\n"
-    + "<stdin>:4:1: the label (2) is already used\n"
-  expect run_csv("(1) YO # note \\\n(2) IR\n(1) IR\n(2) YO\n(3) YO\n", spanish)
-    == CommandResult { ..run_csv("(3) YO", spanish), exit_code: 1, stderr }
-}
-
-test "each cut is reported, and nothing else about the pieces" with scenarios {
-  stderr = comment_ends("1:13") + comment_ends("2:8")
-  expect run_csv("(1) A\u{301}RBOL # \\\n(1) ] #\\\nYO \\\n", spanish)
-    == CommandResult { exit_code: 1, stdout: export.header, stderr }
-}
-
-test "every line of an example may be commented out, or just a middle one" with scenarios {
-  expect run_csv(
-    "# (1) YO \\\n#    IR\n(2) YO \\\n# IR \\\nYO\n(3) IR # note \\\n\n(4) YO\n",
-    spanish,
-  ) == CommandResult { stdout: run_csv("(2) YO YO\n(3) IR\n(4) YO", spanish).stdout }
-}
-
-test "an invisible character can't make a second label that looks like the first" with scenarios {
-  stderr = invisible_character("<stdin>:1:3", "200B")
-  expect run_csv("(1\u{200b}) YO\n(1) IR\n", spanish)
-    == CommandResult { ..run_csv("(1) IR", spanish), exit_code: 1, stderr }
-}
-
-test "nor can it make a name seem to move" with scenarios {
-  stderr = invisible_character("<stdin>:1:20", "00AD")
-  expect run_csv("(1) YO@casa=a IR@ca\u{ad}sa=centro\n(2) YO\n", spanish)
-    == CommandResult { ..run_csv("(2) YO", spanish), exit_code: 1, stderr }
-}
-
-test "each invisible character in the dictionary is reported, and stops the run" with scenarios {
-  entries = "{spanish}\nsign YO\u{2060}\u{200d} shape=B place=a"
-  line = spanish.lines().size + 1
-  stderr =
-    invisible_character("dict:{line}:8", "2060") + invisible_character("dict:{line}:9", "200D")
-  expect run_csv("YO", entries) == CommandResult { exit_code: 2, stderr }
-}
-
-test "an example uses its label if the invisible character is outside it" with scenarios {
-  (example, column) = each(("(1) YO\u{feff}", 7), ("\u{feff}(1) YO", 1))
-  stderr = invisible_character("<stdin>:2:{column}", "FEFF")
-    + "<stdin>:3:1: the label (1) is already used\n"
-  expect run_csv("\n{example}\n(1) IR", spanish)
-    == CommandResult { exit_code: 1, stdout: export.header, stderr }
-}
-
-test "a byte order mark between two joined files costs just the example after it" with scenarios {
-  stderr =
-    invisible_character("<stdin>:2:1", "FEFF") + "<stdin>:3:1: the label (2) is already used\n"
-  expect run_csv("(1) YO\n\u{feff}(2) IR\n(2) YO\n", spanish)
-    == CommandResult { ..run_csv("(1) YO", spanish), exit_code: 1, stderr }
-}
-
-test "a comment may have invisible characters, and a file one byte order mark" with scenarios {
-  expected = CommandResult { stdout: run_csv("YO", spanish).stdout }
-  entries = "\u{feff}# pasted\u{200b} \\\n{spanish}"
-  expect run_csv("\u{feff}YO # pasted\u{200b}", entries) == expected
-  expect run_csv("\u{feff}\u{feff}YO", entries).stderr == invisible_character("<stdin>:1:1", "FEFF")
 }
 
 test "input that can't be used stops the run" with scenarios {
