@@ -1,6 +1,6 @@
 // These tests run the real main on signs that have phases.
 import server/scenarios { CommandResult, run_command }
-import ./helpers { run_chart, run_csv, spanish }
+import ./helpers { run_chart, run_csv, spanish, tier_lines }
 
 test "a sign travels between places, which it may name on the way" with scenarios {
   expected = """
@@ -193,4 +193,19 @@ test "a sign that isn't made shows no phases, and adds no column" with scenarios
   output = run_chart(`YO {d DAR}`, spanish)
   expect output.stderr == "<stdin>:1:7: DAR needs the right hand, which is still holding YO\n"
   expect output.stdout.lines()[3].words().list() == ["ms", "0", "200", "600"]
+}
+
+test "the dictionary's phases share a sign's length, and a hold keeps the last" with scenarios {
+  output = run_csv(`GIVE/5 GIVE/5 {d _/1 _/1}`)
+  expect tier_lines(output, "right sign") == "0,5,GIVE,written 5,10,GIVE,written 10,12,GIVE,held"
+  expect tier_lines(output, "right shape")
+    == "0,2,G,dictionary 2,5,5,dictionary 5,7,G,dictionary 7,10,5,dictionary 10,12,5,held"
+}
+
+test "the longest sign is divided exactly" with scenarios {
+  expect tier_lines(run_csv("CARRY/9223372036854775807"), "left shape").words().list() == [
+    "0,3074457345618258602,B,dictionary",
+    "3074457345618258602,6148914691236517204,G,dictionary",
+    "6148914691236517204,9223372036854775807,B,dictionary",
+  ]
 }
