@@ -31,7 +31,7 @@ test "an example that a comment cuts in two is reported, and not printed" with s
     == CommandResult { ..run_csv("(2) YO", spanish), exit_code: 1, stderr: comment_ends("1:21") }
 }
 
-test "so is the rest of an example whose first line is commented out" with scenarios {
+test "an example whose first line is commented out is reported, and not printed" with scenarios {
   expect run_csv("(1) YO\n# (2) /left YO \\  \n    IR \\\n    YO\n(3) IR\n", spanish)
     == CommandResult {
       ..run_csv("(1) YO\n(3) IR", spanish),

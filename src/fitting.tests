@@ -33,7 +33,7 @@ test "every sign and pause needs some time" {
   expect lengths("_ ME", 1) == "a pause would get no time"
 }
 
-test "so does every phase of either hand, even in a sign that wouldn't be made" {
+test "every fitted phase of either hand needs some time, even in a sign that wouldn't be made" {
   expect lengths("CARRY", 3) == "3"
   expect lengths("CARRY", 2) == "2 ms is too short for the 3 phases of CARRY"
   expect lengths(`TREE {d GIVE}`, 2) == "1 ms is too short for the 2 phases of GIVE"

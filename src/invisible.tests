@@ -9,7 +9,7 @@ test "an invisible character can't make a second label that looks like the first
     == CommandResult { ..run_csv("(1) IR", spanish), exit_code: 1, stderr }
 }
 
-test "nor can it make a name seem to move" with scenarios {
+test "an invisible character can't make a location's name seem to move" with scenarios {
   stderr = invisible_character("<stdin>:1:20", "00AD")
   expect run_csv("(1) YO@casa=a IR@ca\u{ad}sa=centro\n(2) YO\n", spanish)
     == CommandResult { ..run_csv("(2) YO", spanish), exit_code: 1, stderr }

@@ -77,7 +77,7 @@ test "a misspelling is reported where it is" (draft: Draft, choice: u16, typo: T
   expect_reported(file, token, typo)
 }
 
-test "so is one in a phase, and it costs no other phase its name" (
+test "a misspelled phase is reported where it is, and costs no other phase its name" (
   draft: Draft,
   choice: u16,
   typo: Typo,

@@ -723,7 +723,7 @@ test "the chart, the CSV and the messages match the model" (run: Run) with scena
   expect_match(run, is_careless: false)
 }
 
-test "they match it too where phases can't be inherited, or have no time" (run: Run)
+test "the output matches the model where phases can't be inherited, or have no time" (run: Run)
     with scenarios {
   expect_match(run, is_careless: true)
 }
