@@ -1,6 +1,6 @@
 // Facial expressions and the gaze, in the chart and in the CSV.
 import server/scenarios { CommandResult }
-import ./helpers { run_chart, run_csv, spanish_with_default_face, tier_lines }
+import ./helpers { run_chart, run_csv, spanish, spanish_with_default_face, tier_lines }
 import ./chart
 
 test "an expression spans several signs as one interval" with scenarios {
@@ -104,4 +104,37 @@ test "the gaze has spans of its own, which may cross the face's" with scenarios 
   expect tier_lines(output, "face") == "0,400,question,written 400,800,neutral,dictionary"
   expect tier_lines(output, "gaze")
     == "0,200,front,dictionary 200,600,a,written 600,800,front,dictionary"
+}
+
+test "a sign that isn't made keeps its expression, inside spans that cross" with scenarios {
+  expected = """
+    example,dominant,tier,start_ms,end_ms,value,origin,named
+    1,right,gloss,0,200,YO,written,
+    1,right,gloss,200,600,IR,written,
+    1,right,gloss,200,600,TRISTE,written,
+    1,right,gloss,600,800,YO,written,
+    1,right,length,0,200,200,dictionary,
+    1,right,length,200,600,400,dictionary,
+    1,right,length,600,800,200,dictionary,
+    1,right,right sign,0,200,YO,written,
+    1,right,right sign,200,600,IR,written,
+    1,right,right sign,600,800,YO,written,
+    1,right,right shape,0,200,1,dictionary,
+    1,right,right shape,200,600,1,dictionary,
+    1,right,right shape,600,800,1,dictionary,
+    1,right,right place,0,200,pecho,dictionary,
+    1,right,right place,200,600,centro,dictionary,
+    1,right,right place,600,800,pecho,dictionary,
+    1,right,right move,200,600,arco,dictionary,
+    1,right,face,0,600,pregunta,written,
+    1,right,face,200,600,triste,dictionary,
+    1,right,gaze,200,800,a,written,
+    1,right,not made,200,600,TRISTE,written,
+
+    """
+  expect run_csv("(1) [pregunta YO <a IR & TRISTE] YO>\n", spanish) == CommandResult {
+    exit_code: 1,
+    stdout: expected,
+    stderr: "<stdin>:1:26: TRISTE needs the right hand, which is making IR\n",
+  }
 }

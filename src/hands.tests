@@ -1,6 +1,6 @@
 // Which hand makes a sign, and what a hold does.
-import server/scenarios
-import ./helpers { run_csv, run_with, tier_lines }
+import server/scenarios { CommandResult }
+import ./helpers { run_csv, run_with, spanish, tier_lines }
 
 test "changing the dominant hand swaps the hands, and no times" with scenarios {
   (first, second) = ("0,200,ME,written", "200,600,TREE,written")
@@ -17,6 +17,39 @@ test "changing the dominant hand swaps the hands, and no times" with scenarios {
 test "ipsi stays on the side that was dominant at the start" with scenarios {
   expect tier_lines(run_csv("/left THINK"), "left place") == "0,400,ipsi,dictionary"
   expect tier_lines(run_csv("/swap THINK"), "left place") == "0,400,contra,dictionary"
+}
+
+test "/nd, /1h and /2h say which hands make a two-handed sign" with scenarios {
+  expected = """
+    example,dominant,tier,start_ms,end_ms,value,origin,named
+    1,right,gloss,0,400,LEER,written,
+    1,right,gloss,400,900,CASA,written,
+    1,right,gloss,900,1300,LEER,written,
+    1,right,length,0,400,400,dictionary,
+    1,right,length,400,900,500,dictionary,
+    1,right,length,900,1300,400,dictionary,
+    1,right,right sign,0,400,LEER,dictionary,
+    1,right,right sign,400,900,CASA,written,
+    1,right,right sign,900,1300,LEER,written,
+    1,right,right shape,0,400,B,dictionary,
+    1,right,right shape,400,900,B,dictionary,
+    1,right,right shape,900,1300,V,dictionary,
+    1,right,right place,0,400,ipsi,dictionary,
+    1,right,right place,400,900,centro,dictionary,
+    1,right,right place,900,1300,centro,dictionary,
+    1,right,right move,0,400,fuera,dictionary,
+    1,right,right move,900,1300,fuera,written,
+    1,right,left sign,0,400,LEER,written,
+    1,right,left sign,900,1300,LEER,written,
+    1,right,left shape,0,400,V,dictionary,
+    1,right,left shape,900,1300,V,mirrored,
+    1,right,left place,0,400,a,written,
+    1,right,left place,900,1300,centro,mirrored,
+    1,right,left move,900,1300,dentro,mirrored,
+
+    """
+  expect run_csv("(1) LEER@a/nd CASA/1h LEER/2h/move=fuera\n", spanish)
+    == CommandResult { stdout: expected }
 }
 
 test "each hand can make a sign at the same time" with scenarios {

@@ -26,16 +26,18 @@ pub const english = """
 
 // This one is for the cases that the owner wrote.
 pub const spanish = """
-  shapes 1 5 B O
+  shapes 1 5 B O V
   places pecho centro a b interlocutor ipsi/contra
-  moves arco
+  moves arco fuera/dentro
   faces neutra pregunta negación triste alegre
   default ms=400
   sign YO shape=1 place=pecho ms=200
   sign IR shape=1 place=centro move=arco
+  sign SABER shape=B place=ipsi move=fuera
   sign TRISTE shape=5 place=pecho face=triste
   sign FELIZ shape=B place=pecho face=alegre ms=300
   sign CASA shape=B place=centro ms=500 mirror
+  sign LEER shape=V place=centro base-shape=B base-place=contra base-move=dentro
   sign DAR shape=O~5 place=pecho~ipsi
   sign ABRIR shape=O~B place=centro~ipsi mirror
   sign LLEVAR shape=1 place=centro base-shape=B~O

@@ -1,6 +1,6 @@
 // The command itself: its options, its files, its exit codes, and what the README shows of it.
 import server/scenarios { CommandResult, run_command, start_command, write_file }
-import ./helpers { english, run_csv, run_with, tier_lines, with_tool }
+import ./helpers { english, run_csv, run_with, spanish, tier_lines, with_tool }
 
 test "the usual output is a chart" with scenarios {
   expected = """
@@ -25,6 +25,73 @@ test "the usual output is a chart" with scenarios {
 
 test "an example's own dominant hand wins over the option" with scenarios {
   expect run_with("--format csv --dominant left", "/right ME") == run_csv("ME")
+}
+
+test "a file of examples is read with the options that follow its name" with scenarios {
+  expected = """
+    example,dominant,tier,start_ms,end_ms,value,origin,named
+    "Ana, 1",left,gloss,0,400,SABER,written,
+    "Ana, 1",left,gloss,400,800,SABER,written,
+    "Ana, 1",left,length,0,400,400,dictionary,
+    "Ana, 1",left,length,400,800,400,dictionary,
+    "Ana, 1",left,right sign,400,800,SABER,written,
+    "Ana, 1",left,right shape,400,800,B,dictionary,
+    "Ana, 1",left,right place,400,800,contra,dictionary,
+    "Ana, 1",left,right move,400,800,dentro,dictionary,
+    "Ana, 1",left,left sign,0,400,SABER,written,
+    "Ana, 1",left,left shape,0,400,B,dictionary,
+    "Ana, 1",left,left place,0,400,ipsi,dictionary,
+    "Ana, 1",left,left move,0,400,fuera,dictionary,
+    line 2,right,gloss,0,200,YO,written,
+    line 2,right,length,0,200,200,dictionary,
+    line 2,right,right sign,0,200,YO,written,
+    line 2,right,right shape,0,200,1,dictionary,
+    line 2,right,right place,0,200,pecho,dictionary,
+
+    """
+  with_tool(spanish, () => {
+    write_file("in", "( Ana,  1 ) SABER /swap SABER\r\n/right YO\r\n")
+    expect run_command("dict in --dominant left --format csv") == CommandResult { stdout: expected }
+  })
+}
+
+test "--width wraps a chart, even inside a hold and an expression" with scenarios {
+  expected = """
+    Written: x   Inherited: (x) from the dictionary, (~x) mirrored, (=x) held
+
+    (1) right hand dominant
+    ms           0          500        700
+    gloss        |CASA      |YO        |
+    length       |(500)     |(200)     |
+    right sign   |CASA      |YO        |
+    right shape  |(B)       |(1)       |
+    right place  |(centro)  |(pecho)   |
+    right move
+    left sign    |(CASA)    |(=CASA) -->
+    left shape   |(~B)      |(=B) ----->
+    left place   |(~centro) |(=centro) >
+    left move
+    face                    |pregunta ->
+    gaze
+
+    ms           700        1100
+    gloss        |IR        |
+    length       |(400)     |
+    right sign   |IR        |
+    right shape  |(1)       |
+    right place  |(centro)  |
+    right move   |(arco)    |
+    left sign    >(=CASA) --|
+    left shape   >(=B) -----|
+    left place   >(=centro) |
+    left move
+    face         >pregunta -|
+    gaze
+
+
+    """
+  expect run_with("--width 40", "(1) CASA \{nd [pregunta YO IR]}\n", spanish)
+    == CommandResult { stdout: expected }
 }
 
 test "an example with a mistake is reported, and the others are printed" with scenarios {
