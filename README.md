@@ -1,48 +1,61 @@
 # tiers
 
-Expands a compact signing notation into parallel timelines, called tiers, for each hand, the face
-and the gaze. It uses your group's own dictionary, and marks which details you wrote and which were
-inherited.
+`tiers` is a command for Deaf and hearing researchers who study Nicaraguan Sign Language. It lets you
+enter a signed example as one short line, without filling in every annotation row by hand.
+
+It looks up each sign in your group's own dictionary, and expands the line into parallel timelines,
+called tiers, for each hand, the face and the gaze. It also marks which details you wrote, and which
+were inherited.
+
+## A first example
+Build the program once, from this folder:
 
     stet build
     cp tmp/main tiers
-    ./tiers sample/dictionary.txt sample/examples.txt
 
-The first of those examples is `(1) CASA@casa=a {nd YO [pregunta <casa IR@casa> IX@b]}`:
+Then give it a dictionary and some signs. Each sign is written as its gloss, which is the word that
+names it in the dictionary. These three are I, GO and HOUSE:
+
+    echo 'YO IR CASA' | ./tiers sample/dictionary.txt
 
 ```
 Written: x   Inherited: (x) from the dictionary, (~x) mirrored, (=x) held
 
-(1) right hand dominant
-ms           0                500      700     1100            1300
-gloss        |CASA            |YO      |IR     |IX             |
-length       |(500)           |(200)   |(400)  |(200)          |
-right sign   |CASA            |YO      |IR     |IX             |
-right shape  |(B)             |(1)     |(1)    |(1)            |
-right place  |casa=a          |(pecho) |casa=a |b              |
-right move   |(hacia-ipsi)    |(toque) |(arco) |
-left sign    |(CASA)          |(=CASA) ------------------------|
-left shape   |(~B)            |(=B) ---------------------------|
-left place   |(~a)            |(=a) ---------------------------|
-left move    |(~hacia-contra) |
-face         |(neutra) ----------------|pregunta --------------|
-gaze         |(interlocutor) ----------|casa=a |(interlocutor) |
+(line 1) right hand dominant
+ms           0        200       600              1100
+gloss        |YO      |IR       |CASA            |
+length       |(200)   |(400)    |(500)           |
+right sign   |YO      |IR       |CASA            |
+right shape  |(1)     |(1)      |(B)             |
+right place  |(pecho) |(centro) |(centro)        |
+right move   |(toque) |(arco)   |(hacia-ipsi)    |
+left sign                       |(CASA)          |
+left shape                      |(~B)            |
+left place                      |(~centro)       |
+left move                       |(~hacia-contra) |
+face         |(neutra) --------------------------|
+gaze         |(interlocutor) --------------------|
 ```
 
-With no file of examples, it reads standard input:
+Time runs from left to right, in milliseconds, and each row is a tier. You wrote only the glosses, so
+the other details are in parentheses. CASA takes both hands, and the left one mirrors the right. The
+sample dictionary is made up, and isn't a record of the language.
 
-    echo 'ÁRBOL/nd {nd PÁJARO@a}' | ./tiers sample/dictionary.txt --dominant left --format csv
+## Running it
+To read your examples from a file instead of standard input, name it after the dictionary:
 
-| Option | |
+    ./tiers sample/dictionary.txt sample/examples.txt
+
+| Option | What it does |
 |-|-|
-| `--dominant left` | The dominant hand, for examples that don't name one. It's `right` otherwise. |
-| `--format csv` | A line for each detail: example, dominant, tier, start_ms, end_ms, value, origin and named (your name for a place). |
-| `--width 80` | Where a chart wraps. It's 100 otherwise. A `>` marks an interval that goes on below. |
+| `--dominant left` | It sets the dominant hand for examples that don't name one. The default is `right`. |
+| `--format csv` | It prints [CSV](#the-csv), for a spreadsheet or another program, instead of charts. |
+| `--width 80` | It sets where a chart wraps. The default is 100. A `>` marks an interval that goes on below. |
 
 ## The notation
-Write one example on each line. End a line with `\` to go on in the next. In both kinds of file,
-which are UTF-8, a `#` with a space on each side (or a line's start or end) begins a comment. A
-bracket, `&` or `\` beside it counts as a space, so `#(1) YO` is a comment too.
+Write one example on each line. End a line with `\` to go on in the next. Examples and dictionaries
+are both UTF-8. In either, a `#` with a space on each side (or a line's start or end) begins a comment.
+A bracket, `&` or `\` beside it counts as a space, so `#(1) YO` is a comment too.
 
 | Write | For |
 |-|-|
@@ -72,11 +85,64 @@ gives the right times, but counts two negations.
 
 Parentheses at the start are always a label, and never an optional sign, so `(YO) IR CASA` has two signs.
 
+The first example in [sample/examples.txt](sample/examples.txt) puts several of these together:
+
+    (1) CASA@casa=a {nd YO [pregunta <casa IR@casa> IX@b]}
+
+CASA is made at the place `a`, which is now called `casa`. The non-dominant hand stays there during
+the other three signs. The face asks a question over the last two, and the gaze is on `casa` during IR.
+
+```
+Written: x   Inherited: (x) from the dictionary, (~x) mirrored, (=x) held
+
+(1) right hand dominant
+ms           0                500      700     1100            1300
+gloss        |CASA            |YO      |IR     |IX             |
+length       |(500)           |(200)   |(400)  |(200)          |
+right sign   |CASA            |YO      |IR     |IX             |
+right shape  |(B)             |(1)     |(1)    |(1)            |
+right place  |casa=a          |(pecho) |casa=a |b              |
+right move   |(hacia-ipsi)    |(toque) |(arco) |
+left sign    |(CASA)          |(=CASA) ------------------------|
+left shape   |(~B)            |(=B) ---------------------------|
+left place   |(~a)            |(=a) ---------------------------|
+left move    |(~hacia-contra) |
+face         |(neutra) ----------------|pregunta --------------|
+gaze         |(interlocutor) ----------|casa=a |(interlocutor) |
+```
+
+## The hands
+The first sign starts at 0, and each sign or pause ends as the next starts. A hand that isn't held and
+isn't making a sign is at rest.
+
+A held hand keeps the sign, shape and place that it had just before, and has no movement. If it was at
+rest, it stays so, and the hold is reported at its bracket.
+
+A sign can't be made if it needs a held hand, or one that's making an earlier sign of the same `&`. It's
+reported, and goes in a row called `not made`. It keeps its time, and neither hand makes it.
+
+Changing an example's dominant hand exchanges the two hands' intervals. No time changes, and nor does
+any other row.
+
 Places and movements aren't renamed for a left-handed signer, so name their sides from the dominant
 hand, as ipsi and contra. Ipsi doesn't follow `/swap`. It stays on the side of the hand that was
 dominant at the example's start, which is the one in the CSV's `dominant` column, so one name is one
 spot throughout an example. `/left SABER` has the left hand at `sien-ipsi`, and
 `/right /swap SABER` has it at `sien-contra`.
+
+## Written and inherited
+What you write wins over the dictionary, and is marked as written. What you leave out is inherited.
+
+- The hand that leads a sign has the dictionary's shapes, places and movement. If that hand wasn't
+  dominant at the example's start, it gets the mirror images of those places and that movement. Any that
+  you wrote stay as you wrote them.
+- The second hand's gloss is marked as written just when `/2h` called for that hand.
+- A length is the slowest sign's, or the default for a pause, and is marked as the dictionary's.
+- The face has the expressions of the brackets around a sign, which are marked as written, and the
+  sign's own. It has the default if there would be none.
+- Outside `< >`, the gaze is the default.
+
+Once you've given a name to a place, it can't be moved to another in that example.
 
 ## The dictionary
 [sample/dictionary.txt](sample/dictionary.txt) is a start, but its entries are made up. Lines may
@@ -173,6 +239,9 @@ An example is reported at its `/total=` with `can't fit`, and skipped, in these 
   dictionary has a `default ms=`.
 
 ## The CSV
+The CSV has a line for each detail. Its columns are `example`, `dominant`, `tier`, `start_ms`, `end_ms`,
+`value`, `origin` and `named`, which is your name for a place.
+
 In the `face` tier, each pair of `[ ]` is one line, from the start of its first sign or pause to the
 end of its last. So `[pregunta YO TRISTE YO]` has one line for `pregunta`, 0 to 800, and one for
 TRISTE's own `triste`, 200 to 600. A sign's own expression has a line each time, unless the face
@@ -186,13 +255,16 @@ Values are exactly as you typed them, with no guard against formulas. A spreadsh
 or a name that begins with `=`, `+`, `-` or `@` for a formula, so import those columns as text.
 
 ## What gets reported
+A message gives the file, the line and the column. Here, CASA needs a hand that's held:
+
     echo 'ÁRBOL/nd {nd CASA PÁJARO}' | ./tiers sample/dictionary.txt
 
 This prints `<stdin>:1:14: CASA needs the left hand, which is still holding ÁRBOL` on standard
 error. The chart is still drawn, with the hand unchanged and CASA in a row called `not made`. An
 example that can't be read, such as one with an unknown gloss, is reported and skipped.
 
-An example is also reported, with `nothing follows`, and skipped if a `\` leads nowhere, because a blank
+### Backslashes and comments
+An example is reported, with `nothing follows`, and skipped if a `\` leads nowhere, because a blank
 line or the file's end comes before any more words. That goes for a `\` alone on its line too. Lines
 with only a comment may come between the lines of an example, and what follows a blank line is always a
 new one.
@@ -206,6 +278,7 @@ example, or just a middle one, and a dictionary's comment may end in anything.
 **Commenting out just an example's last line can join it to the next, with no message.** The lines
 `YO \`, `# IR` and `CASA` give YO CASA, since that comment may be a note.
 
+### Invisible characters
 Pasted text may have characters that can't be seen. Outside a comment, in either kind of file, these
 are mistakes:
 
@@ -220,6 +293,7 @@ One is reported at its own line and column, with its code. In a dictionary, that
 example, the first gets the only message, unless `comment ends` or `nothing follows` applies instead.
 The example is skipped, and its label counts as used unless the character is in it.
 
+### Exit codes
 The exit code is 1 if an example was reported, 2 if the options, a file or the dictionary can't be
 used, 3 if the output couldn't be written, and 141 if its reader went away, as `head` does. With the
 last two, the examples' messages aren't printed.

@@ -150,3 +150,11 @@ test "the samples have no mistakes, and the README shows their real chart" with 
     expect charts.size == 4 and charts[2..].all(shown => readme.contains(shown.trim()))
   })
 }
+
+test "the README's first example prints just what it shows" with scenarios {
+  output = run_with("", "YO IR CASA\n", sample_dictionary.utf8_lossy())
+  expect output.exit_code == 0 and output.stderr == ""
+
+  command = "echo 'YO IR CASA' | ./tiers sample/dictionary.txt"
+  expect readme.contains("{command}\n\n```\n{output.stdout.trim_end()}\n```\n")
+}
