@@ -299,81 +299,41 @@ used, 3 if the output couldn't be written, and 141 if its reader went away, as `
 last two, the examples' messages aren't printed.
 
 ## What's proved, and what's tested
-The proofs cover the steps between reading your files and printing the result. Reading and printing
-are only tested.
+A proof covers every possible example, and a test only those that were tried. The proofs start once an
+example has been read into signs, endings and matched brackets, and stop before its rows are printed.
 
-**The hands and the times.** Once an example has been read into signs, lengths and holds, these are
-proved of its rows and messages:
-- No row of the chart has two intervals at one moment, and a hand never has two shapes.
-- At every moment of a hold, the hand has the sign, shape and place that it had just before, marked as
-  held, and no movement. A hand that was at rest stays so, and the hold gets a message at its bracket.
-- A sign that needs a held hand, or one that's making an earlier sign of the same `&`, gets a message
-  at its line and column. It goes in the `not made` row, and neither hand makes it. Every other sign
-  is shown in full, for its whole length, with no such message.
-- A run with one of those messages, about a hold or a sign, never exits with 0.
-- The phases of a sign that's made all appear, in the order given, for a millisecond or more. They
-  start at the times given under [Phases](#phases), and fill the sign exactly.
-- A hand that isn't held and isn't making a sign is at rest.
-- The first sign starts at 0, and each sign or pause lasts for its length and ends as the next starts.
-  Its gloss, length, expressions and gaze are shown for all of that time, whatever phases it has.
-- The dominant hand is shown under the dominant side's name. The rows for a left-handed signer are
-  those for a right-handed one with the hands' intervals exchanged. No time changes, and nor does any
-  other row.
+**These are proved:**
+- A hand never has two shapes at one moment.
+- A held hand keeps its sign, shape and place, and doesn't move, until it's released.
+- A sign that needs a held or busy hand gets a message, and isn't made. A hold on a resting hand gets a
+  message too. A run with either kind never exits with 0.
+- Every other sign is shown in full. Its phases appear in order, and fill its time exactly.
+- Changing the dominant hand exchanges the hands' rows, and changes no time.
+- Signs and pauses follow each other from 0, and each lasts for its length.
+- A fitted example is in proportion, ends at exactly its total, and keeps every written length.
+- An expression over a run of signs is listed once for the CSV, with that run's start and end. That list
+  and the chart's row have the same expressions and marks at every moment.
+- A shape, place, movement, length, expression or gaze that you wrote wins over the dictionary, and
+  none that you didn't write is marked as written.
 
-**Fitting.** Once an example and its `/total=` have been read, these are proved:
-- Unless it's skipped, it ends at exactly its total.
-- Each sign and pause starts at the time given under [Fitting](#fitting-an-example-to-its-clip).
-  Nothing changes but lengths, and never a written one.
-- Fitting refuses an example in just the three cases listed there.
+Two of these rest on a check that's made on every example: that each phase has some time, and that
+fitting changes no written length. What's proved is that an example that fails it is skipped.
 
-Two of the rules above are checked on every example: that each phase has some time, and that fitting
-changes no written length. What's proved is that an example that would break one is skipped.
+**These are only tested:**
+- Your files are read rightly, including the dictionary, labels, `/total=`, brackets, backslashes,
+  comments and invisible characters.
+- The proper hand is dominant and leads each sign, and a second hand mirrors it or serves as its base
+  when it should.
+- The dictionary's movement is inherited and mirrored, and a location's name carries on to later signs.
+- A good example is printed, and a skipped one gets its message and exit code 1.
+- The chart, the CSV and the messages are printed rightly. That includes where intervals are joined or
+  split, and so how many signs and phases the CSV counts.
+- Each step's result is passed on rightly to the next, since each step is proved by itself.
+- The program doesn't crash.
 
-**The face's lines.** Once it's known which signs and pauses each expression covers, these are proved
-of the list from which the CSV's `face` tier is written:
-- An expression that covers one run of signs and pauses, as a pair of `[ ]` does, is listed exactly
-  once, with that run's start and end.
-- At every moment, the list and the chart's row have the same expressions, with the same marks.
-- The list is in order of start. The order of those that start together is only tested, and so is that
-  two lines of one expression never overlap.
+Besides single cases, the tests compare the whole program with a separate model, on generated
+dictionaries and examples. They also damage those files, and expect each mistake to be reported at its
+line and column.
 
-**Written and inherited.** Once the brackets have been matched and a sign's endings have been read,
-these are proved:
-- The leading hand of a sign gets the shapes, places and movement that you wrote for it. Neither hand
-  has one that's marked as written but wasn't. The second hand's gloss is marked as written just when
-  `/2h` called for that hand.
-- Where you wrote no shape or place, or left a phase empty, the leading hand has the dictionary's,
-  marked so. If that hand wasn't dominant at the start, such a place is its mirror image. Inheriting
-  and mirroring the dictionary's movement is only tested.
-- A written length wins, and is marked as written. Any other is marked as the dictionary's. It's the
-  slowest sign's, or the default for a pause, unless `/total=` then stretches or shrinks it.
-- The expressions that are marked as written are just those of the brackets around the sign. The
-  others are the signs' own, or the default if there would be none.
-- Inside `< >` the gaze is on the written place, and marked as written. Elsewhere it's the default.
-- Reading a location never changes the place of a name that was already given.
-
-**Where the proofs stop.** They don't cover:
-- Reading the dictionary, joining lines at a `\`, splitting an example into words, endings and phases,
-  matching brackets, and reading labels and `/total=`.
-- Finding invisible characters, and the comments that cut an example.
-- Which hand is dominant or leads a sign, by `/left`, `/right`, `--dominant`, `/swap` and `/nd`.
-- Whether a sign needs its second hand, and what a mirroring or base hand does.
-- That a location's name is carried from one sign or phase to the next.
-- That a good example is accepted and printed, or that a skipped one gets exit code 1 and its message,
-  such as `can't inherit`, `too short` or `can't fit`.
-- Where a row's intervals are joined or split, apart from the face's lines. So the number of signs or
-  phases that the CSV counts isn't proved.
-- The wording of messages, the chart's columns, and the text that's printed.
-- Some of the code that passes one step's result to the next, since each step is proved by itself.
-
-**Those are only tested,** by single cases and in three more ways:
-- A separate model writes dictionaries and files of examples. The whole program has to give its CSV,
-  messages and exit code exactly, and a chart that reads back as the same intervals.
-- Those files are damaged by misspellings, stray marks, open brackets, a `\` that leads nowhere,
-  invisible characters, and repeated lines or settings in the dictionary. Each mistake has to be
-  reported at its line and column. A damaged example has to print nothing and leave the others
-  unchanged, and a damaged dictionary has to stop the run.
-- Files are drawn a line at a time, with comments that end in `\`. Each that cuts an example has to be
-  reported, with nothing printed for the pieces, and no other example may change.
-
-It's only tested that the program doesn't crash.
+`stet prove` checks the proofs, and `stet test --scripts` runs the tests. `stet prove --list-claims`
+gives the exact claims, including some smaller ones.
