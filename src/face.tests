@@ -1,7 +1,7 @@
 // Facial expressions and the gaze, in the chart and in the CSV.
 import server/scenarios { CommandResult }
-import ./helpers { run_chart, run_csv, spanish, spanish_with_default_face, tier_lines }
 import ./chart
+import ./helpers { run_chart, run_csv, spanish, spanish_with_default_face, tier_lines }
 
 test "an expression spans several signs as one interval" with scenarios {
   expect tier_lines(run_csv("ME ME [question ME _ ME] [question ME]"), "face")

@@ -1,4 +1,4 @@
-import server/scenarios { CommandResult, run_command }
+import server/scenarios { CommandResult }
 import ./dictionary
 import ./helpers { english, run_chart, run_csv, spanish }
 import ./lengths { Length }

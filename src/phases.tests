@@ -1,5 +1,5 @@
 // These tests run the real main on signs that have phases.
-import server/scenarios { CommandResult, run_command }
+import server/scenarios { CommandResult }
 import ./helpers { run_chart, run_csv, spanish, tier_lines }
 
 test "a sign travels between places, which it may name on the way" with scenarios {
