@@ -7,7 +7,7 @@ import ./phrasing { Step }
 import ./score { Beat, Cue, Detail, Origin, Reading, WrongFace, from_dictionary, written }
 import ./signs
 import ./signs { Request }
-import ./source { Mistakes, Problem, Word }
+import ./source { Problem, Word }
 
 // Reads every step, each as far as its first mistake.
 pub fn resolve(steps: [Step], lexicon: Dictionary) -> List<Reading> {
@@ -18,8 +18,6 @@ pub fn resolve(steps: [Step], lexicon: Dictionary) -> List<Reading> {
   var readings = List<Reading>(), locations = Locations.new()
   readings.reserve(steps.size)
   for step in steps {
-    invariant if readings.all(reading => reading is :understood(_)) { beat never failed }
-
     readings.push(:understood(beat(step, lexicon, edit locations))) catch failure {
       readings.push(match failure {
         Problem(problem) => :mistaken(problem)

@@ -1,7 +1,7 @@
 import ./fitting
 import ./helpers
 import ./phrasing
-import ./source
+import ./source { Mistakes }
 
 fn beats(text: Str, entries: Str = helpers.english) -> List<Beat> {
   steps = phrasing.parse(source.words(text, 1)).steps
