@@ -137,7 +137,7 @@ What you write wins over the dictionary, and is marked as written. What you leav
   dominant at the example's start, it gets the mirror images of those places and that movement. Any that
   you wrote stay as you wrote them.
 - The second hand's gloss is marked as written just when `/2h` called for that hand.
-- A length is the slowest sign's, or the default for a pause, and is marked as the dictionary's.
+- A length that you didn't write is marked as the dictionary's. For a pause, it's the default.
 - The face has the expressions of the brackets around a sign, which are marked as written, and the
   sign's own. It has the default if there would be none.
 - Outside `< >`, the gaze is the default.
@@ -155,7 +155,7 @@ come in any order.
 | `default ms=400 face=neutra gaze=interlocutor` | What to inherit when nothing else says. Each part is optional. |
 | `sign YO shape=1 place=pecho` | A sign, as the dominant hand makes it. It may also have `move=`, `ms=` and `face=`. |
 | `sign CASA … mirror` | The other hand mirrors it. |
-| `sign LEER … base-shape=B` | The other hand has its own shape, and perhaps `base-place=` and `base-move=`. |
+| `sign LEER … base-shape=B` | The other hand has its own shape, and perhaps `base-place=` and `base-move=`. With no place, this base hand goes to the sign's. |
 | `sign DAR shape=O~5 place=pecho~interlocutor` | Phases, which `base-shape=` and `base-place=` may have too. None may be empty. |
 
 A place or movement that's listed with no `/` pair is its own mirror image.
@@ -231,7 +231,7 @@ Signs joined by `&` still share a length, and a sign that isn't made still takes
 expressions and the gaze cover the same signs, and phases divide their sign's new length. The `length`
 tier shows the new lengths, with the marks that they had before.
 
-An example is reported at its `/total=` with `can't fit`, and skipped, in these cases:
+An example is reported at its `/total=` with `can't fit`, and skipped, in just these cases:
 - A sign or pause would get no time.
 - A sign would get fewer milliseconds than it has phases.
 - A length that you wrote would change, as in `/total=1000 YO/300 IR`. What's marked as written is
@@ -313,8 +313,9 @@ example has been read into signs, endings and matched brackets, and stop before 
 - A fitted example is in proportion, ends at exactly its total, and keeps every written length.
 - An expression over a run of signs is listed once for the CSV, with that run's start and end. That list
   and the chart's row have the same expressions and marks at every moment.
-- A shape, place, movement, length, expression or gaze that you wrote wins over the dictionary, and
-  none that you didn't write is marked as written.
+- The leading hand has the shapes, places and movement that you wrote, and otherwise the dictionary's
+  shapes and places. A length, expression or gaze that you wrote is kept too. No such detail is marked
+  as written unless you wrote it.
 
 Two of these rest on a check that's made on every example: that each phase has some time, and that
 fitting changes no written length. What's proved is that an example that fails it is skipped.
