@@ -315,11 +315,12 @@ fn tier_row<T: Equal + Copy>(name: Str, values: Tier<T>, details: fn(T) -> List<
     result.at(moment) == if values.at(moment) is some(value) { details(value) } else { [] }
   }
 
-  cells = values.intervals.map(interval => Cell {
+  var cells = values.intervals.map(interval => Cell {
     start: interval.start,
     end: interval.end,
     value: details(interval.value),
   })
 
-  Row { name, cells: cells.filter(cell => not cell.value.is_empty()) }
+  cells.retain(cell => not cell.value.is_empty())
+  Row { name, cells }
 }
